@@ -1,0 +1,15 @@
+# Notes
+
+## Open questions about the spec
+- The spec says both "single-peaked" and "a log density that bends only downward". The second is narrower, and the method needs it, so it's the one that's followed. A single-peaked curve with heavy tails, such as Student's t, is reported as bending upward.
+- The spec doesn't say how large "rounding" is. The caller can set it, and by default a value may be off by 1e-8 plus 1e-12 of its size.
+- The spec doesn't say what becomes of the draws that a call made before it found a bend. They came from envelopes that may have been wrong, so only the points are returned.
+
+## Rules that must always hold
+1. My draws follow my density: the upper envelope is never below it, and the lower one is never above it.
+2. I get as many draws as I asked for, all strictly inside my bounds, and my density is never called outside them.
+3. A proposal that the lower envelope accepts costs me no evaluation.
+4. Accepted and rejected proposals add up to those made, even after a failure.
+5. If evaluated points bend upward beyond rounding, I get those points and no more draws. A curve that bends only downward is never accused of it.
+6. No evaluation is wasted: each one tightens the envelopes, and none loosens them by more than rounding.
+7. Every call ends, with draws or with the reason that there are none.
