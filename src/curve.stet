@@ -1,0 +1,83 @@
+// All that the evaluations so far have shown about a log density.
+
+import ./bounds { Bounds }
+import ./line { infinity }
+import ./point { Bend, Point, Rounding }
+
+// A point with a finite value, and the fastest that the curve can climb on leaving it either way.
+//
+// Each limit is the best that any point on the other side gives. The nearest one would do in exact
+// arithmetic, but the slope between two points that almost touch is mostly rounding.
+pub data Knot { point: Point, rise_left: F64 = infinity, rise_right: F64 = infinity }
+
+pub type Curve {
+  pub readonly rounding: Rounding,
+  // The bounds, less any outer part where the density has turned out to be zero.
+  pub readonly support: Bounds,
+  // These are in order of x.
+  pub readonly knots: List<Knot>,
+} where knots.size >= 1
+
+pub fn Curve.new(bounds: Bounds, rounding: Rounding, first: Point) -> Curve {
+  Curve { rounding, support: bounds, knots: [Knot { point: first }] }
+}
+
+// Returns the value at x, if it's one of the knots.
+pub fn Curve.known_value(self, x: F64) -> F64? {
+  knot = try @knots.get(@knots_before(x))
+  if knot.point.x == x { knot.point.value } else { none }
+}
+
+// Adds a point that isn't yet known, whose value is finite or negative infinity. If the curve then
+// bends upward, this returns the points that show it, and the curve is of no further use.
+pub fn Curve.add(edit self, point: Point) -> Bend? {
+  if point.value == -infinity { @add_zero(point) } else { @add_knot(point) }
+}
+
+// A density whose log bends only downward is positive on one unbroken stretch.
+fn Curve.add_zero(edit self, point: Point) -> Bend? {
+  at = @knots_before(point.x)
+  if 0 < at < @knots.size {
+    return Bend { left: @knots[at - 1].point, middle: point, right: @knots[at].point }
+  }
+
+  if @support.contains(point.x) {
+    if at == 0 { @support.low = point.x } else { @support.high = point.x }
+  }
+
+  none
+}
+
+fn Curve.add_knot(edit self, point: Point) -> Bend? {
+  rounding = @rounding
+  var added = Knot { point }
+  for edit knot in @knots {
+    if knot.point.x < point.x {
+      added.rise_right = min(added.rise_right, rounding.rise(knot.point, point))
+      knot.rise_left = min(knot.rise_left, rounding.rise(point, knot.point))
+    } else {
+      added.rise_left = min(added.rise_left, rounding.rise(knot.point, point))
+      knot.rise_right = min(knot.rise_right, rounding.rise(point, knot.point))
+    }
+  }
+
+  @knots.insert(@knots_before(point.x), added)
+  @find_bend()
+}
+
+// Finds a knot that the curve has to leave on a steeper climb than it can have arrived on. That
+// covers every three knots, so it catches a bend that's too gradual for neighbors to show.
+fn Curve.find_bend(self) -> Bend? {
+  at = try @knots.find_where(knot => knot.rise_right < -knot.rise_left)
+  middle = @knots[at].point
+  Bend { left: @witness(@knots[..at], middle), middle, right: @witness(@knots[at + 1..], middle) }
+}
+
+// Returns the point on one side of `middle` that limits its rise on the other.
+fn Curve.witness(self, side: [Knot], middle: Point) -> Point {
+  knot = side.min_by(each => @rounding.rise(each.point, middle))
+    else panic("a knot's rise is only limited by another knot")
+  knot.point
+}
+
+fn Curve.knots_before(self, x: F64) -> Int { @knots.partition_point(knot => knot.point.x < x) }
