@@ -1,0 +1,146 @@
+// The straight-line envelopes that a curve's knots give, without needing a derivative.
+//
+// A curve that bends only downward is above the chord between two of its points, and below that
+// chord's extension on either side. Both envelopes leave room for rounding.
+
+import ./bounds { Bounds }
+import ./curve { Curve }
+import ./line { Line, Segment, infinity, log_sum }
+
+// A stretch where both envelopes are straight. Its gap runs between the nearest knots, or from an
+// outer knot to the end of the support.
+pub data Piece { upper: Segment, lower: Line, gap: Bounds }
+
+// A place that was drawn from the upper envelope, and both envelopes' values there.
+pub data Proposal { x: F64, upper: F64, lower: F64 }
+
+pub type Hull {
+  // These cover the support from left to right.
+  pub readonly pieces: List<Piece>,
+  pub readonly log_upper_area: F64,
+  pub readonly log_lower_area: F64,
+  // For each piece but the first, the share of the upper area that's to its left.
+  shares_before: List<F64>,
+} where pieces.size == shares_before.size + 1
+
+// Nothing holds the curve up beyond its outer knots.
+const no_floor = Line { x: 0.0, y: -infinity, slope: 0.0 }
+
+pub fn Hull.of(curve: Curve) -> Hull {
+  pieces = pieces_of(curve)
+  log_areas = pieces.map(piece => piece.upper.log_area())
+  log_upper_area = log_sum(log_areas)
+  log_lower_area =
+    log_sum(pieces.map(piece => Segment { ..piece.upper, line: piece.lower }.log_area()))
+
+  var shares_before = List<F64>(), share = 0.0
+  for log_area in log_areas[..pieces.size - 1] {
+    share += (log_area - log_upper_area).exp()
+    shares_before.push(share)
+  }
+
+  Hull { pieces, log_upper_area, log_lower_area, shares_before }
+}
+
+// Turns two uniform numbers into a draw from the upper envelope, whose area has to be finite.
+pub fn Hull.propose(self, which_piece: F64, how_far: F64) -> Proposal {
+  piece = @pieces[@shares_before.partition_point(share => share <= which_piece)]
+  x = piece.upper.place(how_far)
+  Proposal { x, upper: piece.upper.line.at(x), lower: piece.lower.at(x) }
+}
+
+pub fn Hull.upper(self, x: F64) -> F64 {
+  @pieces_at(x).map(piece => piece.upper.line.at(x)).min() else -infinity
+}
+
+pub fn Hull.lower(self, x: F64) -> F64 {
+  @pieces_at(x).map(piece => piece.lower.at(x)).max() else -infinity
+}
+
+// There are two where pieces meet, and none outside the support.
+fn Hull.pieces_at(self, x: F64) -> [Piece] {
+  start = @pieces.partition_point(piece => piece.upper.high < x)
+  rest = @pieces[start..]
+  rest[..rest.partition_point(piece => piece.upper.low <= x)]
+}
+
+fn pieces_of(curve: Curve) -> List<Piece> {
+  (leftward, rightward) = ceilings(curve)
+  last = curve.knots.size - 1
+  var pieces: List<Piece> = [tail(leftward[0], curve.support.low, leftward[0].x)]
+  for at in 0..last {
+    (from_left, from_right) = (rightward[at], leftward[at + 1])
+    gap = Bounds { low: from_left.x, high: from_right.x }
+    lower = chord(curve, at)
+    corner = crossing(from_left, from_right)
+    if gap.low < corner {
+      pieces.push(Piece {
+        upper: Segment { line: from_left, low: gap.low, high: corner },
+        lower,
+        gap,
+      })
+    }
+
+    if corner < gap.high {
+      pieces.push(Piece {
+        upper: Segment { line: from_right, low: corner, high: gap.high },
+        lower,
+        gap,
+      })
+    }
+  }
+
+  pieces.push(tail(rightward[last], rightward[last].x, curve.support.high))
+  pieces
+}
+
+fn tail(line: Line, low: F64, high: F64) -> Piece {
+  Piece { upper: Segment { line, low, high }, lower: no_floor, gap: Bounds { low, high } }
+}
+
+// Returns, for each knot, the lines that the curve stays below to its left and to its right.
+//
+// A limit on the rise also holds for the knots further on. Passing it along keeps a new knot's
+// rounding from tilting a tail upward.
+fn ceilings(curve: Curve) -> (List<Line>, List<Line>) {
+  var leftward = List<Line>(), rise = infinity
+  for _, knot in reverse curve.knots {
+    rise = min(rise, knot.rise_left)
+    leftward.push(Line { x: knot.point.x, y: curve.rounding.top(knot.point), slope: -rise })
+  }
+
+  leftward.reverse()
+
+  var rightward = List<Line>()
+  rise = infinity
+  for knot in curve.knots {
+    rise = min(rise, knot.rise_right)
+    rightward.push(Line { x: knot.point.x, y: curve.rounding.top(knot.point), slope: rise })
+  }
+
+  (leftward, rightward)
+}
+
+// The line that the curve stays above between this knot and the next. It's measured from its higher
+// end, since an end at -1e30 would swamp the values that matter.
+fn chord(curve: Curve, at: Int) -> Line {
+  (left, right) = (curve.knots[at].point, curve.knots[at + 1].point)
+  slope = (curve.rounding.bottom(right) - curve.rounding.bottom(left)) / (right.x - left.x)
+  higher = if slope > 0.0 { right } else { left }
+  Line { x: higher.x, y: curve.rounding.bottom(higher), slope }
+}
+
+// Returns where the upper envelope changes from one line to the other. Both are above the curve
+// all across their gap, so any place in it is right, and the crossing is just the tightest.
+//
+// The answer errs toward the steeper line's knot. Beside a cliff, that line can be far above the
+// other only one float past the crossing.
+fn crossing(from_left: Line, from_right: Line) -> F64 {
+  is_left_steeper = from_left.slope >= -from_right.slope
+  (steep, other) = if is_left_steeper { (from_left, from_right) } else { (from_right, from_left) }
+  reach = (other.at(steep.x) - steep.y) / (steep.slope - other.slope)
+  if reach.is_nan() { return steep.x }  // The lines are the same, or neither limits anything.
+
+  short_of_it = (steep.x + reach * (1.0 - 8.0 * F64.epsilon())).nextafter(steep.x)
+  short_of_it.clamp(from_left.x, from_right.x)
+}
