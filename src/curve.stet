@@ -28,6 +28,11 @@ pub fn Curve.known_value(self, x: F64) -> F64? {
   if knot.point.x == x { knot.point.value } else { none }
 }
 
+pub fn Curve.highest(self) -> Point {
+  knot = @knots.max_by(each => each.point.value) else panic("a curve has a knot")
+  knot.point
+}
+
 // Adds a point that isn't yet known, whose value is finite or negative infinity. If the curve then
 // bends upward, this returns the points that show it, and the curve is of no further use.
 pub fn Curve.add(edit self, point: Point) -> Bend? {

@@ -1,0 +1,111 @@
+// Finds starting points, using no random numbers.
+//
+// Three points around the peak would give an envelope, but perhaps one so loose that proposals pile
+// up on a single float and never improve it. So the search goes on until the envelopes are close.
+
+import ./bounds { Bounds }
+import ./curve { Curve }
+import ./density { evaluate }
+import ./hull { Hull }
+import ./line { infinity }
+import ./point { Point, Rounding }
+import ./problem { Problem }
+
+pub data Options {
+  // Roughly where the peak is, and how wide. Good hints save evaluations, and bad ones do no other
+  // harm. A guess outside the bounds stands for the nearer end.
+  guess: F64 = 0.0,
+  scale: F64 = 1.0,
+  rounding: Rounding = Rounding {},
+  max_start_evaluations: Int = 2000,
+}
+
+pub data Start { curve: Curve, evaluations: Int }
+
+// The search ends once the lower envelope has a tenth of the upper one's area, so that about one
+// proposal in ten is accepted at worst.
+const widest_log_ratio = 10.0.ln()
+
+// With more rounding than this at the peak, the envelopes might never come that close.
+const coarsest_allowance = 0.25
+
+pub fn find<E>(log_density: fn(F64) -> F64 fails E, bounds: Bounds, options: Options) -> Start
+    fails Problem | E {
+  if not (bounds.low < bounds.high) { fail Problem.invalid_bounds(bounds) }
+  if options.broken_rule() is some(rule) { fail Problem.invalid_option(rule) }
+
+  first = evaluate(log_density, first_place(bounds, options))
+  if first.value == -infinity { fail Problem.no_density(1) }
+  var curve = Curve.new(bounds, options.rounding, first)
+
+  for evaluations in 1..=options.max_start_evaluations {
+    hull = Hull.of(curve)
+    if hull.log_upper_area - hull.log_lower_area <= widest_log_ratio {
+      return Start { curve, evaluations }
+    }
+
+    if is_too_coarse(curve, hull) { fail Problem.too_coarse(curve.highest()) }
+    if evaluations == options.max_start_evaluations { break }
+    point = evaluate(log_density, split(curve, loosest_gap(hull), options.scale))
+    if curve.add(point) is some(bend) { fail Problem.bends_upward(bend) }
+  }
+
+  fail Problem.no_start(options.max_start_evaluations)
+}
+
+fn Options.broken_rule(self) -> Text? {
+  if not @guess.is_finite() { return "guess must be finite" }
+  if not (0.0 < @scale < infinity) { return "scale must be positive and finite" }
+  if not (0.0 <= @rounding.absolute < infinity and 0.0 <= @rounding.relative < infinity) {
+    return "rounding must be finite and not negative"
+  }
+
+  if @max_start_evaluations < 3 { return "max_start_evaluations must be at least 3" }
+  none
+}
+
+fn first_place(bounds: Bounds, options: Options) -> F64 fails Problem {
+  if bounds.contains(options.guess) { return options.guess }
+  if options.guess <= bounds.low {
+    inside(bounds, step(bounds.low, bounds.high, options.scale))
+  } else {
+    inside(bounds, step(bounds.high, bounds.low, options.scale))
+  }
+}
+
+// Whether every value that the peak could have is too coarse. A huge value far from the peak is
+// no obstacle.
+fn is_too_coarse(curve: Curve, hull: Hull) -> Bool {
+  if hull.log_upper_area == infinity { return false }
+  ceiling = hull.pieces.map(piece => piece.upper.peak()).max() else panic("a hull has pieces")
+  curve.rounding.allowance(0.0.clamp(curve.highest().value, ceiling)) > coarsest_allowance
+}
+
+// The gap with the largest piece of the upper envelope, or the widest of those that are unlimited.
+fn loosest_gap(hull: Hull) -> Bounds {
+  loosest = hull.pieces.max_by(piece => (piece.upper.log_area(), piece.gap.high - piece.gap.low))
+    else panic("a hull has pieces")
+  loosest.gap
+}
+
+// Halves a gap between two knots. Beyond the outer knots, it triples the stretch that they cover.
+fn split(curve: Curve, gap: Bounds, scale: F64) -> F64 fails Problem {
+  (first, last) = (curve.knots[0].point.x, curve.knots[curve.knots.size - 1].point.x)
+  reach = if first == last { scale } else { 2.0 * (last - first) }
+  if gap.high == first { return inside(gap, step(first, gap.low, reach)) }
+  if gap.low == last { return inside(gap, step(last, gap.high, reach)) }
+  inside(gap, gap.low / 2.0 + gap.high / 2.0)
+}
+
+// Moves `reach` toward a limit, but at least to another float, and no more than halfway.
+fn step(from: F64, toward: F64, reach: F64) -> F64 {
+  least = (from.nextafter(toward) - from).abs()
+  half = toward / 2.0 - from / 2.0
+  from + max(min(reach, half.abs()), least).copysign(toward - from)
+}
+
+// A place only misses its gap when the floats have run out.
+fn inside(gap: Bounds, x: F64) -> F64 fails Problem {
+  if gap.contains(x) { return x }
+  fail if x.is_finite() { Problem.too_narrow(x) } else { Problem.too_wide }
+}

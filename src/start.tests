@@ -1,0 +1,104 @@
+fn bell(x: F64, mean: F64, deviation: F64) -> F64 {
+  z = (x - mean) / deviation
+  -z * z / 2.0
+}
+
+// Expects that the search ends with envelopes whose areas are on either side of the true one.
+fn expect_start(log_density: fn(F64) -> F64, bounds: Bounds, log_area: F64) {
+  var calls = 0
+  start = find(x => {
+    expect bounds.low < x < bounds.high
+    calls += 1
+    log_density(x)
+  }, bounds, Options {})
+
+  hull = Hull.of(start.curve)
+  expect start.evaluations == calls
+  expect hull.log_lower_area <= log_area <= hull.log_upper_area
+  expect hull.log_upper_area - hull.log_lower_area <= 10.0.ln()
+}
+
+const log_root_tau = 0.9189385332046727
+
+test "a bell is found wherever it is, and however wide" {
+  deviation = each(1e-30, 1e-9, 0.01, 1.0, 1e4, 1e30)
+  mean = deviation * each(0.0, 0.3, -40.0, 1e6, -1e12)
+  expect_start(x => bell(x, mean, deviation), Bounds {}, log_root_tau + deviation.ln())
+}
+
+test "a peak on a bound is found" {
+  rate = each(1e-12, 1.0, 1e12)
+  expect_start(x => -rate * x, Bounds { low: 0.0 }, -rate.ln())
+  expect_start(x => rate * x, Bounds { high: 0.0 }, -rate.ln())
+}
+
+test "a level density needs bounds" {
+  expect_start(_ => 0.0, Bounds { low: -3.0, high: 1e6 }, (1e6 + 3.0).ln())
+  slope = each(0.0, 1.0)
+  expect find(x => slope * x, Bounds { low: 0.0 }, Options {}) fails :too_wide
+}
+
+test "the largest floats do as bounds" {
+  bounds = Bounds { low: -F64.max_value(), high: F64.max_value() }
+  expect_start(x => bell(x, 5.0, 1.0), bounds, log_root_tau)
+}
+
+test "bounds may be wider than the density" {
+  expect_start(x => if -0.001 < x < 0.002 { 0.0 } else { -infinity }, Bounds {}, 0.003.ln())
+}
+
+test "good hints leave only three evaluations" {
+  start = find(x => bell(x, 1e9, 1e-3), Bounds {}, Options { guess: 1e9, scale: 1e-3 })
+  expect start.evaluations == 3
+}
+
+test "a bowl is reported with its points" {
+  expect find(x => x * x, Bounds {}, Options {}) fails :bends_upward(_)
+}
+
+test "a value that isn't a log density is refused" {
+  value = each(F64.nan(), infinity)
+  expect find(_ => value, Bounds {}, Options {}) fails :invalid_value(_)
+}
+
+test "a density that floats can't describe is refused" {
+  expect find(x => bell(x, 1.0, 1e-20), Bounds {}, Options {}) fails :too_narrow(_)
+  expect find(
+    _ => 0.0,
+    Bounds { low: 1.0, high: 1.0.nextafter(2.0) },
+    Options {},
+  ) fails :too_narrow(_)
+
+  offset = each(-1e13, 1e13)
+  expect find(x => offset + bell(x, 3.0, 1.0), Bounds {}, Options {}) fails :too_coarse(_)
+  exact = Options { rounding: Rounding { relative: 0.0 } }
+  expect find(x => offset + bell(x, 3.0, 1.0), Bounds {}, exact) succeeds
+}
+
+test "the search stops at its limit" {
+  var calls = 0
+  expect find(
+    x => {
+      calls += 1
+      x
+    },
+    Bounds {},
+    Options { max_start_evaluations: 7 },
+  ) fails :no_start(7)
+  expect calls == 7
+}
+
+test "bad bounds and options are refused before any evaluation" {
+  (low, high) = each((1.0, 1.0), (2.0, 1.0), (F64.nan(), 1.0), (infinity, infinity))
+  expect find(_ => panic("evaluated"), Bounds { low, high }, Options {}) fails :invalid_bounds(_)
+
+  options = each(
+    Options { guess: F64.nan() },
+    Options { scale: 0.0 },
+    Options { scale: infinity },
+    Options { rounding: Rounding { absolute: -1.0 } },
+    Options { rounding: Rounding { relative: F64.nan() } },
+    Options { max_start_evaluations: 2 },
+  )
+  expect find(_ => panic("evaluated"), Bounds {}, options) fails :invalid_option(_)
+}
