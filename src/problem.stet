@@ -12,6 +12,8 @@ pub type Problem =
   | too_wide
   | too_narrow(F64)
   | too_coarse(Point)
+  | invalid_random(F64)
+  | stuck(Int)
 
 Problem is Shown {
   fn text(self) -> Text {
@@ -33,6 +35,8 @@ Problem is Shown {
       :too_coarse(point) =>
         "rounding hides the shape of the log density, which is {point.value} at {point.x}: leave "
           + "out its constant terms, or allow less rounding"
+      :invalid_random(number) => "the random number {number} isn't from 0 to 1"
+      :stuck(run) => "{run} proposals in a row were rejected, so the numbers can't be random"
     }
   }
 }

@@ -1,0 +1,122 @@
+import random
+
+fn bell(x: F64) -> F64 { -x * x / 2.0 }
+
+// Makes one proposal from these three numbers, and fails if another is needed.
+data OutOfNumbers {}
+
+fn propose_once(edit learned: Envelope, log_density: fn(F64) -> F64, numbers: [F64]) -> F64 {
+  var left = numbers.reversed()
+  learned.draw_one(log_density, () => left.pop() else fail OutOfNumbers {})
+}
+
+test "the figures count what happened" (seed: u32, count: u8) {
+  var rng = random.new(seed), calls = 0, numbers = 0
+  found = sample(
+    count,
+    x => {
+      calls += 1
+      bell(x)
+    },
+    Bounds { low: -0.5, high: 30.0 },
+    () => {
+      numbers += 1
+      rng.float()
+    },
+  )
+
+  counts = found.envelope.figures
+  expect found.draws.size == count and found.draws.all(x => -0.5 < x < 30.0)
+  expect counts.accepted == count and counts.accepted + counts.rejected == counts.proposals
+  expect numbers == 3 * counts.proposals
+  expect calls == counts.evaluations and calls == found.envelope.points().size
+  expect calls == counts.start_evaluations + counts.proposals - counts.squeezed
+  expect counts.acceptance_rate()
+    == if count == 0 { none } else { F64(count) / F64(counts.proposals) }
+}
+
+test "a proposal under the lower envelope costs no evaluation" {
+  var learned = Envelope.new(bell, Bounds {})
+  x = propose_once(edit learned, _ => panic("evaluated"), [0.5, 0.5, 0.01])
+  expect 0.01.ln() + learned.upper(x) < learned.lower(x)
+  expect learned.figures.squeezed == 1 and learned.figures.accepted == 1
+}
+
+test "a rejected proposal tightens both envelopes" {
+  before = Envelope.new(bell, Bounds {})
+  var learned = copy before
+  expect propose_once(edit learned, bell, [0.5, 0.5, 0.999]) fails OutOfNumbers {}
+  added = learned.points().first_where(each => not before.points().has(each)) else panic("none")
+  expect learned.upper(added.x) < before.upper(added.x) - 0.1
+  expect learned.lower(added.x) > before.lower(added.x) + 0.1
+  expect learned.figures.proposals == 1 and learned.figures.rejected == 1
+}
+
+test "a reused envelope carries on where it left off, and gets cheaper" {
+  var rng = random.new(3), again = random.new(3)
+  var first = sample(1000, bell, Bounds {}, () => rng.float())
+  cost = first.envelope.figures.evaluations
+  more = first.envelope.draw(1000, bell, () => rng.float())
+  expect first.draws + more == sample(2000, bell, Bounds {}, () => again.float()).draws
+  expect cost < 60 and first.envelope.figures.evaluations - cost < cost / 2
+}
+
+// The starting points miss the second bump.
+fn two_bumps(x: F64) -> F64 { (bell(x).exp() + bell((x - 4.0) * 2.0).exp()).ln() }
+
+test "a bend stops the sampling for good, and its points are returned" (seed: u32) {
+  var rng = random.new(seed), learned = Envelope.new(two_bumps, Bounds {})
+  expect learned.draw(100_000, two_bumps, () => rng.float()) fails :bends_upward(_)
+  some(:bends_upward(bend)) = learned.problem else panic("the bend is kept")
+  Bend { left, middle, right } = bend
+  expect [left, middle, right].all(each => each.value == two_bumps(each.x))
+  expect left.x < middle.x < right.x
+  expect (middle.value - left.value) / (middle.x - left.x)
+    < (right.value - middle.value) / (right.x - middle.x)
+
+  counts = learned.figures
+  expect counts.rejected >= 1 and counts.accepted + counts.rejected == counts.proposals
+  expect learned.draw(
+    each(0, 1),
+    _ => panic("evaluated"),
+    () => panic("proposed"),
+  ) fails :bends_upward(bend)
+  expect learned.draw_one(_ => panic("evaluated"), () => panic("proposed")) fails :bends_upward(
+    bend
+  )
+}
+
+test "a value that isn't a number stops the sampling for good" {
+  var learned = Envelope.new(bell, Bounds {})
+  expect propose_once(edit learned, _ => F64.nan(), [0.5, 0.5, 0.999]) fails :invalid_value(_)
+  expect propose_once(edit learned, bell, [0.5, 0.5, 0.01]) fails :invalid_value(_)
+}
+
+data Unavailable {}
+
+test "the caller's own failure passes through, and the envelope can still be used" {
+  var rng = random.new(1), learned = Envelope.new(bell, Bounds {})
+  expect learned.draw(1000, _ => fail Unavailable {}, () => rng.float()) fails Unavailable {}
+  expect learned.figures.rejected == 1
+  expect learned.figures.evaluations == learned.figures.start_evaluations + 1
+  expect learned.draw(10, bell, () => rng.float()).size == 10
+}
+
+test "numbers that aren't random end in a failure" {
+  expect sample(1, bell, Bounds {}, () => 1.0) fails :stuck(1000)
+  number = each(-0.1, 1.5, F64.nan())
+  expect sample(1, bell, Bounds {}, () => number) fails :invalid_random(_)
+}
+
+test "random numbers at the ends of their range never give a draw on a bound" {
+  var learned = Envelope.new(x => x.ln() + (1.0 - x).ln(), Bounds { low: 0.0, high: 1.0 })
+  numbers = [each(0.0, 0.5, 1.0), each(0.0, 1.0), each(0.0, 1.0)]
+  x = propose_once(edit learned, place => {
+    if not (0.0 < place < 1.0) { panic("evaluated on a bound") }
+    place.ln() + (1.0 - place).ln()
+  }, numbers) catch OutOfNumbers(_) {
+    return
+  }
+
+  expect 0.0 < x < 1.0
+}

@@ -1,0 +1,124 @@
+// Adaptive rejection: propose from the upper envelope, and learn from each evaluation.
+
+import ./bounds { Bounds }
+import ./curve { Curve }
+import ./density { evaluate }
+import ./figures { Figures }
+import ./hull { Hull, Proposal }
+import ./point { Point }
+import ./problem { Problem }
+import ./start { Options }
+
+// What's been learned about one log density. It can't hold a closure, so each call has to be given
+// that same density again.
+pub type Envelope {
+  pub readonly bounds: Bounds,
+  pub readonly figures: Figures,
+  // What the density did that stopped the sampling for good.
+  pub readonly problem: Problem? = none,
+  curve: Curve,
+  hull: Hull,
+}
+
+// About one proposal in ten is accepted at worst, so chance gives a run of this many rejections
+// less than once in 1e45 draws. A source that repeats one number could give an endless one.
+const longest_run = 1000
+
+// Finds starting points and builds the first envelopes, without drawing anything.
+pub fn Envelope.new<E>(
+  log_density: fn(F64) -> F64 fails E,
+  bounds: Bounds,
+  options: Options = Options {},
+) -> Envelope fails Problem | E {
+  found = start.find(log_density, bounds, options)
+  hull = Hull.of(found.curve)
+  Envelope { bounds, figures: Figures.new(found.evaluations), curve: found.curve, hull }
+}
+
+// Returns `count` independent draws. `uniform` has to return random numbers from 0 to 1.
+pub fn Envelope.draw<E>(
+  edit self,
+  count: Size,
+  log_density: fn(F64) -> F64 fails E,
+  uniform: fn() -> F64 fails E,
+) -> List<F64> fails Problem | E {
+  if @problem is some(problem) { fail problem }
+  var draws = List<F64>()
+  for _ in 0..count { draws.push(@draw_one(log_density, uniform)) }
+  draws
+}
+
+pub fn Envelope.draw_one<E>(
+  edit self,
+  log_density: fn(F64) -> F64 fails E,
+  uniform: fn() -> F64 fails E,
+) -> F64 fails Problem | E {
+  if @problem is some(problem) { fail problem }
+  for _ in 0..longest_run {
+    which_piece = checked(uniform())
+    how_far = checked(uniform())
+    height = checked(uniform())
+    proposal = @hull.propose(which_piece, how_far)
+    if @decide(proposal, height, log_density) { return proposal.x }
+  }
+
+  fail Problem.stuck(longest_run)
+}
+
+// The envelopes' values at x, on the log density's own scale.
+pub fn Envelope.upper(self, x: F64) -> F64 { @hull.upper(x) }
+pub fn Envelope.lower(self, x: F64) -> F64 { @hull.lower(x) }
+
+// The evaluated points where the density isn't zero, from left to right.
+pub fn Envelope.points(self) -> List<Point> { @curve.knots.map(knot => knot.point) }
+
+// Counts a proposal, and returns whether it's accepted.
+fn Envelope.decide<E>(
+  edit self,
+  proposal: Proposal,
+  height: F64,
+  log_density: fn(F64) -> F64 fails E,
+) -> Bool fails Problem | E {
+  @figures.count_proposal()
+
+  // Rounding can put a proposal right on a bound.
+  if not @curve.support.contains(proposal.x) { return false }
+  if is_under(proposal, height, proposal.lower) {
+    @figures.count_squeeze()
+    return true
+  }
+
+  value = @curve.known_value(proposal.x) else { @learn(proposal.x, log_density) }
+  if not is_under(proposal, height, value) { return false }
+  @figures.count_acceptance()
+  true
+}
+
+// Whether the spot at this share of the upper envelope's height is under a log density's value.
+fn is_under(proposal: Proposal, height: F64, value: F64) -> Bool {
+  height < (value - proposal.upper).exp()
+}
+
+// Evaluates the density at a new place, and tightens the envelopes.
+fn Envelope.learn<E>(edit self, x: F64, log_density: fn(F64) -> F64 fails E) -> F64
+    fails Problem | E {
+  point = evaluate(place => {
+    @figures.count_evaluation()
+    log_density(place)
+  }, x) catch Problem(problem) {
+    @problem = problem
+    fail problem
+  }
+
+  if @curve.add(point) is some(bend) {
+    @problem = :bends_upward(bend)
+    fail Problem.bends_upward(bend)
+  }
+
+  @hull = Hull.of(@curve)
+  point.value
+}
+
+fn checked(random: F64) -> F64 fails Problem {
+  if 0.0 <= random <= 1.0 { random } else { fail :invalid_random(random) }
+}

@@ -1,0 +1,40 @@
+// What an envelope has done, over all of its calls.
+pub type Figures {
+  pub readonly proposals: Size = 0,
+  pub readonly accepted: Size = 0,
+  // This includes a proposal whose evaluation failed or showed a bend.
+  pub readonly rejected: Size = 0,
+  // The accepted proposals that the lower envelope decided by itself.
+  pub readonly squeezed: Size = 0,
+  // The calls of the log density, including those that found the starting points.
+  pub readonly evaluations: Size,
+  pub readonly start_evaluations: Size,
+}
+  claim @accepted + @rejected == @proposals
+
+// The share of proposals that were accepted, or none before the first.
+pub fn Figures.acceptance_rate(self) -> F64? {
+  if @proposals == 0 { none } else { F64(@accepted) / F64(@proposals) }
+}
+
+internal fn Figures.new(start_evaluations: Size) -> Figures {
+  Figures { evaluations: start_evaluations, start_evaluations }
+}
+
+// A proposal counts as rejected until it's accepted, so the figures add up wherever a call fails.
+internal fn Figures.count_proposal(edit self) {
+  @proposals += 1
+  @rejected += 1
+}
+
+internal fn Figures.count_acceptance(edit self) {
+  @rejected -= 1
+  @accepted += 1
+}
+
+internal fn Figures.count_squeeze(edit self) {
+  @count_acceptance()
+  @squeezed += 1
+}
+
+internal fn Figures.count_evaluation(edit self) { @evaluations += 1 }
