@@ -1,0 +1,127 @@
+// Compares draws with distributions whose cumulative probabilities are known in closed form.
+
+import ars { Bounds, Envelope, Options, Rounding }
+import random
+
+const infinity = F64.infinity()
+
+table Family  | low: F64  | high: F64 {
+  normal      | -infinity | infinity
+  normal_tail | 6.0       | infinity
+  exponential | 0.0       | infinity
+  gamma       | 0.0       | infinity
+  beta        | 0.0       | 1.0
+  uniform     | -2.0      | 5.0
+  laplace     | -infinity | infinity
+  logistic    | -infinity | infinity
+  gumbel      | -infinity | infinity
+  // Its bounds are wider than the stretch where it's positive.
+  triangle    | -infinity | infinity
+}
+
+fn Family.log_density(self, x: F64) -> F64 {
+  match self {
+    :normal | :normal_tail => -x * x / 2.0
+    :exponential => -x
+    :gamma => 2.0 * x.ln() - x
+    :beta => x.ln() + 2.0 * (1.0 - x).ln()
+    :uniform => 0.0
+    :laplace => -x.abs()
+    :logistic => -x.abs() - 2.0 * (-x.abs()).exp().log1p()
+    :gumbel => -x - (-x).exp()
+    :triangle => max(1.0 - x.abs(), 0.0).ln()
+  }
+}
+
+fn Family.probability_below(self, x: F64) -> F64 {
+  match self {
+    :normal => (-x / 2.0.sqrt()).erfc() / 2.0
+    :normal_tail => 1.0 - (x / 2.0.sqrt()).erfc() / (6.0 / 2.0.sqrt()).erfc()
+    :exponential => 1.0 - (-x).exp()
+    :gamma => 1.0 - (-x).exp() * (1.0 + x + x * x / 2.0)
+    :beta => x * x * (6.0 - 8.0 * x + 3.0 * x * x)
+    :uniform => (x + 2.0) / 7.0
+    :laplace => if x < 0.0 { x.exp() / 2.0 } else { 1.0 - (-x).exp() / 2.0 }
+    :logistic => 1.0 / (1.0 + (-x).exp())
+    :gumbel => (-(-x).exp()).exp()
+    :triangle => if x < 0.0 { (1.0 + x).powi(2) / 2.0 } else { 1.0 - (1.0 - x).powi(2) / 2.0 }
+  }
+}
+
+// The Kolmogorov-Smirnov test, which true draws fail about once in 100,000 tries.
+fn expect_fit(family: Family, draws: [F64]) {
+  count = F64(draws.size)
+  var widest = 0.0
+  for rank, x in draws.sorted() {
+    share = family.probability_below(x)
+    widest = max(widest, max(share - F64(rank) / count, F64(rank + 1) / count - share))
+  }
+
+  expect widest * count.sqrt() < 2.47
+}
+
+test "many draws from one envelope follow the density" {
+  family = each(Family.all)
+  var rng = random.new(Int(family))
+  bounds = Bounds { low: family.low, high: family.high }
+  found = ars.sample(40_000, x => family.log_density(x), bounds, () => rng.float())
+  expect_fit(family, found.draws)
+  expect found.envelope.figures.evaluations < 250
+  expect found.envelope.figures.rejected < 200
+}
+
+// A tight envelope would hide a mistake in the test for acceptance, so each draw gets a loose one.
+test "first draws follow the density" {
+  family = each(Family.all)
+  var rng = random.new(100 + Int(family)), draws = List<F64>()
+  loose = Envelope.new(x => family.log_density(x), Bounds { low: family.low, high: family.high })
+  for _ in 0..10_000 {
+    var envelope = copy loose
+    draws.push(envelope.draw_one(x => family.log_density(x), () => rng.float()))
+  }
+
+  expect_fit(family, draws)
+}
+
+test "draws follow a density that's moved, stretched and far too small for a float" {
+  family = each(Family.all)
+  (origin, width) = each((0.0, 1e-12), (0.0, 1e12), (-3e5, 1e6), (1e-7, 1e-6))
+  var rng = random.new(200 + Int(family))
+  bounds = Bounds { low: origin + family.low * width, high: origin + family.high * width }
+  found =
+    ars.sample(3000, x => family.log_density((x - origin) / width) - 1e7, bounds, () => rng.float())
+
+  expect_fit(family, found.draws.map(x => (x - origin) / width))
+}
+
+// A repeatable error of up to 1 in either direction.
+fn noise(x: F64) -> F64 {
+  var rng = random.new(x.bits())
+  2.0 * rng.float() - 1.0
+}
+
+test "errors within the allowance for rounding are never taken for a bend" (seed: u32) {
+  family = each(Family.exponential, :uniform, :laplace, :normal)
+  error = each(1e-8, 0.2)
+  var rng = random.new(seed)
+  options = Options { rounding: Rounding { absolute: error } }
+  bounds = Bounds { low: family.low, high: family.high }
+  expect ars.sample(
+    40,
+    x => family.log_density(x) + error * noise(x),
+    bounds,
+    () => { rng.float() },
+    options,
+  ) succeeds
+}
+
+test "a single peak with heavy tails is reported as bending upward" {
+  freedom = each(1.0, 3.0, 10.0)
+  var rng = random.new(5)
+  expect ars.sample(
+    50_000,
+    x => -(freedom + 1.0) / 2.0 * (x * x / freedom).log1p(),
+    Bounds {},
+    () => { rng.float() },
+  ) fails :bends_upward(_)
+}
