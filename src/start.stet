@@ -5,7 +5,8 @@
 
 import ./bounds { Bounds }
 import ./curve { Curve }
-import ./density { evaluate }
+import ./density { evaluate, is_within_reach }
+import ./foothold
 import ./hull { Hull }
 import ./line { infinity }
 import ./point { Point, Rounding }
@@ -34,23 +35,26 @@ pub fn find<E>(log_density: fn(F64) -> F64 fails E, bounds: Bounds, options: Opt
   if not (bounds.low < bounds.high) { fail Problem.invalid_bounds(bounds) }
   if options.broken_rule() is some(rule) { fail Problem.invalid_option(rule) }
 
-  first = evaluate(log_density, first_place(bounds, options))
-  if first.value == -infinity { fail Problem.no_density(1) }
-  var curve = Curve.new(bounds, options.rounding, first)
+  limit = options.max_start_evaluations
+  center = first_place(bounds, options)
+  if not is_within_reach(center) { fail Problem.too_wide }
+  first = foothold.find(log_density, bounds, center, options.scale, limit)
+  var curve = Curve.new(bounds, options.rounding, first.found)
+  for zero in first.zeros { _ = curve.add(zero) }  // With one knot, there can't be a bend.
 
-  for evaluations in 1..=options.max_start_evaluations {
+  for evaluations in first.zeros.size + 1..=limit {
     hull = Hull.of(curve)
     if hull.log_upper_area - hull.log_lower_area <= widest_log_ratio {
       return Start { curve, evaluations }
     }
 
     if is_too_coarse(curve, hull) { fail Problem.too_coarse(curve.highest()) }
-    if evaluations == options.max_start_evaluations { break }
+    if evaluations == limit { break }
     point = evaluate(log_density, split(curve, loosest_gap(hull), options.scale))
     if curve.add(point) is some(bend) { fail Problem.bends_upward(bend) }
   }
 
-  fail Problem.no_start(options.max_start_evaluations)
+  fail Problem.no_start(limit)
 }
 
 fn Options.broken_rule(self) -> Text? {

@@ -47,6 +47,33 @@ test "bounds may be wider than the density" {
   expect_start(x => if -0.001 < x < 0.002 { 0.0 } else { -infinity }, Bounds {}, 0.003.ln())
 }
 
+test "a density that's zero at the guess is found" {
+  (low, high) = each((5.0, 6.0), (-0.31, -0.3), (-1e5, -1e3))
+  bounds = each(Bounds {}, Bounds { low: 10.0 * min(low, 0.0), high: 10.0 })
+  expect_start(x => if low < x < high { 0.0 } else { -infinity }, bounds, (high - low).ln())
+}
+
+test "a density that overflows at the guess is found" {
+  expect_start(x => 1e6 - x - (1e6 - x).exp(), Bounds {}, 0.0)
+}
+
+test "a density that's zero everywhere is tried once at each place, up to the limit" {
+  // Floats near 1e17 are 16 apart, so most of the 50 places are the same there.
+  (guess, places) = each((0.0, 50), (1e17, 9))
+  var tried = List<F64>()
+  options = Options { guess, max_start_evaluations: 50 }
+  _ = find(x => {
+    expect not tried.has(x)
+    tried.push(x)
+    -infinity
+  }, Bounds {}, options) catch problem {
+    expect problem == :no_density(places) and tried.size == places
+    return
+  }
+
+  panic("a start was found")
+}
+
 test "good hints leave only three evaluations" {
   start = find(x => bell(x, 1e9, 1e-3), Bounds {}, Options { guess: 1e9, scale: 1e-3 })
   expect start.evaluations == 3

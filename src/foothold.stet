@@ -1,0 +1,53 @@
+// Looks for any place where the density isn't zero. A zero says nothing about which way to go, so
+// this tries both sides in turn, ever more finely and ever further out.
+
+import ./bounds { Bounds }
+import ./density { evaluate, is_within_reach }
+import ./line { infinity }
+import ./point { Point }
+import ./problem { Problem }
+
+pub data Foothold { found: Point, zeros: List<Point> }
+
+// Starts at `center`, and tries at most `limit` places.
+pub fn find<E>(
+  log_density: fn(F64) -> F64 fails E,
+  bounds: Bounds,
+  center: F64,
+  scale: F64,
+  limit: Int,
+) -> Foothold fails Problem | E {
+  var zeros = List<Point>()
+  for turn in 1..=limit {
+    bound = if turn % 2 == 0 { bounds.high } else { bounds.low }
+    x = toward(center, bound, scattered(turn / 2), scale)
+    if not bounds.contains(x) or not is_within_reach(x) or zeros.any(zero => zero.x == x) {
+      continue
+    }
+
+    point = evaluate(log_density, x)
+    if point.value > -infinity { return Foothold { found: point, zeros } }
+    zeros.push(point)
+  }
+
+  fail Problem.no_density(zeros.size)
+}
+
+// Returns the place that's this share of the way to a bound. On an endless side, shares of 1/2,
+// 3/4, 7/8 and 15/16 are 1, 7, 127 and 32,767 scales away.
+fn toward(center: F64, bound: F64, share: F64, scale: F64) -> F64 {
+  if is_within_reach(bound) { return center + share * (bound - center) }
+  center + (scale * ((share / (1.0 - share)).exp2() - 1.0)).copysign(bound - center)
+}
+
+// The van der Corput sequence: 0, 1/2, 1/4, 3/4, 1/8, 5/8 and so on.
+fn scattered(index: Int) -> F64 {
+  var share = 0.0, weight = 0.5, bits = index
+  while bits > 0 {
+    if bits % 2 == 1 { share += weight }
+    weight /= 2.0
+    bits /= 2
+  }
+
+  share
+}
