@@ -12,5 +12,7 @@ pub fn evaluate<E>(log_density: fn(F64) -> F64 fails E, x: F64) -> Point fails P
   if not is_within_reach(x) { fail Problem.too_wide }
   point = Point { x, value: log_density(x) }
   if point.value.is_nan() or point.value == infinity { fail Problem.invalid_value(point) }
-  point
+
+  // Some code uses the lowest float for the log of zero, and no rounding can be taken off that.
+  if point.value == -F64.max_value() { Point { x, value: -infinity } } else { point }
 }

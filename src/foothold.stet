@@ -33,11 +33,14 @@ pub fn find<E>(
   fail Problem.no_density(zeros.size)
 }
 
-// Returns the place that's this share of the way to a bound. On an endless side, shares of 1/2,
-// 3/4, 7/8 and 15/16 are 1, 7, 127 and 32,767 scales away.
+// Spreads the shares from 0 to 1 over one side. Shares of 1/2, 3/4, 7/8 and 15/16 are 1, 7, 127 and
+// 32,767 scales along an endless side. They close in on a bound just as fast, since a narrow
+// density often hugs one.
 fn toward(center: F64, bound: F64, share: F64, scale: F64) -> F64 {
-  if is_within_reach(bound) { return center + share * (bound - center) }
-  center + (scale * ((share / (1.0 - share)).exp2() - 1.0)).copysign(bound - center)
+  if share == 0.0 { return center }
+  stretch = (share / (1.0 - share)).exp2()
+  if is_within_reach(bound) { return bound - (bound - center) / stretch }
+  center + (scale * (stretch - 1.0)).copysign(bound - center)
 }
 
 // The van der Corput sequence: 0, 1/2, 1/4, 3/4, 1/8, 5/8 and so on.

@@ -50,7 +50,7 @@ pub fn find<E>(log_density: fn(F64) -> F64 fails E, bounds: Bounds, options: Opt
 
     if is_too_coarse(curve, hull) { fail Problem.too_coarse(curve.highest()) }
     if evaluations == limit { break }
-    point = evaluate(log_density, split(curve, loosest_gap(hull), options.scale))
+    point = evaluate(log_density, split(curve, gap_to_split(hull), options.scale))
     if curve.add(point) is some(bend) { fail Problem.bends_upward(bend) }
   }
 
@@ -86,11 +86,20 @@ fn is_too_coarse(curve: Curve, hull: Hull) -> Bool {
 }
 
 // The gap with the largest piece of the upper envelope, or the widest of those that are unlimited.
-fn loosest_gap(hull: Hull) -> Bounds {
+// If no float lies in it, a point in the next gap can still lower the lines that reach across it.
+fn gap_to_split(hull: Hull) -> Bounds fails Problem {
   loosest = hull.pieces.max_by(piece => (piece.upper.log_area(), piece.gap.high - piece.gap.low))
     else panic("a hull has pieces")
-  loosest.gap
+  if has_room(loosest.gap) { return loosest.gap }
+
+  neighbor = hull.pieces.first_where(piece => {
+    has_room(piece.gap) and (piece.gap.high == loosest.gap.low or piece.gap.low == loosest.gap.high)
+  }) else fail :too_narrow(loosest.gap.low)
+
+  neighbor.gap
 }
+
+fn has_room(gap: Bounds) -> Bool { gap.low.nextafter(gap.high) < gap.high }
 
 // Halves a gap between two knots. Beyond the outer knots, it triples the stretch that they cover.
 fn split(curve: Curve, gap: Bounds, scale: F64) -> F64 fails Problem {

@@ -53,6 +53,14 @@ test "a density that's zero at the guess is found" {
   expect_start(x => if low < x < high { 0.0 } else { -infinity }, bounds, (high - low).ln())
 }
 
+test "a narrow density that hugs a bound is found" {
+  expect_start(x => if x < 1e-30 { 0.0 } else { -infinity }, Bounds { low: 0.0 }, 1e-30.ln())
+}
+
+test "the lowest float stands for zero density" {
+  expect_start(x => if 2.0 < x < 5.0 { 0.0 } else { -F64.max_value() }, Bounds {}, 3.0.ln())
+}
+
 test "a density that overflows at the guess is found" {
   expect_start(x => 1e6 - x - (1e6 - x).exp(), Bounds {}, 0.0)
 }
@@ -72,6 +80,11 @@ test "a density that's zero everywhere is tried once at each place, up to the li
   }
 
   panic("a start was found")
+}
+
+test "a first step of only one float doesn't end the search" {
+  options = Options { guess: 1e20 }
+  expect find(x => -(x - 1e20).abs() / 1e10, Bounds { low: 0.99e20 }, options) succeeds
 }
 
 test "good hints leave only three evaluations" {

@@ -1,0 +1,64 @@
+// Inputs at the edges of what floats can hold.
+
+import ars { Bounds, Envelope, Options }
+import random
+
+const infinity = F64.infinity()
+
+// A number of either sign, whose size may be anything up to 10^digits.
+fn any_size(edit rng: random.Rng, digits: F64) -> F64 {
+  10.0.pow(digits * (2.0 * rng.float() - 1.0)).copysign(rng.float() - 0.5)
+}
+
+// Each side of the peak falls by its own power of the distance, over its own width.
+data Peak { x: F64, height: F64, widths: [F64; 2], powers: [F64; 2] }
+
+fn Peak.at(self, x: F64) -> F64 {
+  side = if x < @x { 0 } else { 1 }
+  @height - ((x - @x).abs() / @widths[side]).pow(@powers[side])
+}
+
+test "a lopsided peak of any size is sampled, between envelopes that enclose it" (seed: u32) {
+  var rng = random.new(seed)
+  digits = each(1.0, 8.0, 40.0)
+  widths = [any_size(edit rng, digits).abs(), any_size(edit rng, digits).abs()]
+  powers = [1.0 + F64(rng.below(3)).powi(5), 1.0 + F64(rng.below(3)).powi(5)]
+  x = min(widths[0], widths[1]) * any_size(edit rng, 9.0)
+  peak = Peak { x, height: any_size(edit rng, 11.0), widths, powers }
+  low = if rng.chance(0.5) { -infinity } else { x + widths[1] * (rng.float() - 0.5) }
+  options = Options { guess: x }
+
+  found = ars.sample(100, place => peak.at(place), Bounds { low }, () => rng.float(), options)
+  expect found.envelope.figures.rejected < 100
+  for draw in found.draws {
+    expect low < draw and peak.at(draw) > peak.height - 40.0
+    expect found.envelope.lower(draw) <= peak.at(draw) <= found.envelope.upper(draw)
+  }
+}
+
+test "whatever the density returns, draws are in bounds and the figures add up" (
+  bounds: Bounds,
+  guess: F64,
+  honest_calls: u8,
+  values: List<F64>,
+) {
+  var rng = random.new(honest_calls), calls = 0
+  var envelope = Envelope.new(x => -x.abs(), bounds, Options { guess }) catch _ { return }
+  draws = envelope.draw(
+    200,
+    x => {
+      expect bounds.low < x < bounds.high
+      calls += 1
+      values.get(calls - 1 - honest_calls % 4) else -x.abs()
+    },
+    () => rng.float(),
+  ) catch problem {
+    expect problem is :bends_upward(_) | :invalid_value(_)
+    List<F64>()
+  }
+
+  figures = envelope.figures
+  expect draws.all(x => bounds.low < x < bounds.high)
+  expect figures.accepted + figures.rejected == figures.proposals
+  expect figures.evaluations == figures.start_evaluations + calls
+}
