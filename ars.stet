@@ -37,6 +37,14 @@ pub fn sample<E>(
   uniform: fn() -> F64 fails E,
   options: Options = Options {},
 ) -> Sample fails Problem | E {
+  claim if succeeds {
+    result.draws.size == count and result.envelope.figures.accepted == count
+  }
+
+  claim if succeeds {
+    every x in result.draws { range.low < x < range.high }
+  }
+
   var learned = Envelope.new(log_density, range, options)
   draws = learned.draw(count, log_density, uniform)
   Sample { draws, envelope: learned }

@@ -11,15 +11,20 @@ import ./point { Bend, Point, Rounding }
 pub data Knot { point: Point, rise_left: F64 = infinity, rise_right: F64 = infinity }
 
 pub type Curve {
+  pub readonly bounds: Bounds,
   pub readonly rounding: Rounding,
   // The bounds, less any outer part where the density has turned out to be zero.
   pub readonly support: Bounds,
   // These are in order of x.
   pub readonly knots: List<Knot>,
 } where knots.size >= 1
+  claim @bounds.covers(@support)
+  claim every knot in @knots { @bounds.contains(knot.point.x) }
 
 pub fn Curve.new(bounds: Bounds, rounding: Rounding, first: Point) -> Curve {
-  Curve { rounding, support: bounds, knots: [Knot { point: first }] }
+  proved require bounds.contains(first.x)
+
+  Curve { bounds, rounding, support: bounds, knots: [Knot { point: first }] }
 }
 
 // Returns the value at x, if it's one of the knots.
@@ -36,6 +41,9 @@ pub fn Curve.highest(self) -> Point {
 // Adds a point that isn't yet known, whose value is finite or negative infinity. If the curve then
 // bends upward, this returns the points that show it, and the curve is of no further use.
 pub fn Curve.add(edit self, point: Point) -> Bend? {
+  proved require @bounds.contains(point.x)
+  claim identical(@bounds, old @bounds)
+
   if point.value == -infinity { @add_zero(point) } else { @add_knot(point) }
 }
 
@@ -54,6 +62,8 @@ fn Curve.add_zero(edit self, point: Point) -> Bend? {
 }
 
 fn Curve.add_knot(edit self, point: Point) -> Bend? {
+  proved require @bounds.contains(point.x)
+
   rounding = @rounding
   var added = Knot { point }
   for edit knot in @knots {

@@ -2,7 +2,7 @@
 
 import ./bounds { Bounds }
 import ./curve { Curve }
-import ./density { evaluate }
+import ./density { evaluate, is_within_reach }
 import ./figures { Figures }
 import ./hull { Hull, Proposal }
 import ./point { Point }
@@ -19,6 +19,9 @@ pub type Envelope {
   curve: Curve,
   hull: Hull,
 }
+  claim identical(@bounds, @curve.bounds)
+  // After the start, only a proposal that wasn't squeezed can cost an evaluation.
+  claim @figures.spare_evaluations() >= 0
 
 // About one proposal in ten is accepted at worst, so chance gives a run of this many rejections
 // less than once in 1e45 draws. A source that repeats one number could give an endless one.
@@ -30,6 +33,9 @@ pub fn Envelope.new<E>(
   bounds: Bounds,
   options: Options = Options {},
 ) -> Envelope fails Problem | E {
+  claim if succeeds { identical(result.bounds, bounds) and result.problem is none }
+  claim if succeeds { result.figures.proposals == 0 }
+
   found = start.find(log_density, bounds, options)
   hull = Hull.of(found.curve)
   Envelope { bounds, figures: Figures.new(found.evaluations), curve: found.curve, hull }
@@ -42,9 +48,27 @@ pub fn Envelope.draw<E>(
   log_density: fn(F64) -> F64 fails E,
   uniform: fn() -> F64 fails E,
 ) -> List<F64> fails Problem | E {
+  claim if succeeds {
+    result.size == count and @figures.accepted == old @figures.accepted + count
+  }
+
+  claim if succeeds {
+    every x in result { @bounds.low < x < @bounds.high }
+  }
+
+  claim identical(@bounds, old @bounds)
+  claim if @problem is some(kept) { fails Problem(reported) and identical(reported, kept) }
+  claim if old @problem is not none { identical(self, old self) }
+  claim evaluate.calls.size == @figures.evaluations - old @figures.evaluations
+
   if @problem is some(problem) { fail problem }
   var draws = List<F64>()
-  for _ in 0..count { draws.push(@draw_one(log_density, uniform)) }
+  for _ in 0..count {
+    invariant evaluate.calls.size == @figures.evaluations - old @figures.evaluations
+
+    draws.push(@draw_one(log_density, uniform))
+  }
+
   draws
 }
 
@@ -53,8 +77,23 @@ pub fn Envelope.draw_one<E>(
   log_density: fn(F64) -> F64 fails E,
   uniform: fn() -> F64 fails E,
 ) -> F64 fails Problem | E {
+  claim if succeeds { @bounds.low < result < @bounds.high }
+  claim @figures.accepted == old @figures.accepted + if succeeds { 1 } else { 0 }
+  claim identical(@bounds, old @bounds)
+  claim evaluate.calls.size == @figures.evaluations - old @figures.evaluations
+
+  // A bend stops this call and every later one, and its points are what they fail with.
+  claim every Curve.add returned found {
+    if found is some(bend) { fails and identical(@problem, some(:bends_upward(bend))) }
+  }
+
+  claim if @problem is some(kept) { fails Problem(reported) and identical(reported, kept) }
+  claim if old @problem is not none { identical(self, old self) }
+
   if @problem is some(problem) { fail problem }
   for _ in 0..longest_run {
+    invariant evaluate.calls.size == @figures.evaluations - old @figures.evaluations
+
     which_piece = checked(uniform())
     how_far = checked(uniform())
     height = checked(uniform())
@@ -79,6 +118,15 @@ fn Envelope.decide<E>(
   height: F64,
   log_density: fn(F64) -> F64 fails E,
 ) -> Bool fails Problem | E {
+  claim @figures.proposals == old @figures.proposals + 1
+
+  // The lower envelope accepts whatever is under it, and that costs no evaluation.
+  claim if old @curve.support.contains(proposal.x) and is_under(proposal, height, proposal.lower) {
+    succeeds and result and @figures.squeezed == old @figures.squeezed + 1
+  }
+
+  claim @figures.squeezed == old @figures.squeezed or evaluate never called
+
   @figures.count_proposal()
 
   // Rounding can put a proposal right on a bound.
@@ -102,21 +150,20 @@ fn is_under(proposal: Proposal, height: F64, value: F64) -> Bool {
 // Evaluates the density at a new place, and tightens the envelopes.
 fn Envelope.learn<E>(edit self, x: F64, log_density: fn(F64) -> F64 fails E) -> F64
     fails Problem | E {
-  point = evaluate(place => {
-    @figures.count_evaluation()
-    log_density(place)
-  }, x) catch Problem(problem) {
-    @problem = problem
-    fail problem
-  }
+  proved require @bounds.contains(x)
+  proved require @figures.spare_evaluations() >= 1
 
-  if @curve.add(point) is some(bend) {
-    @problem = :bends_upward(bend)
-    fail Problem.bends_upward(bend)
-  }
-
+  if not is_within_reach(x) { fail @stop(:too_wide) }
+  @figures.count_evaluation()
+  point = evaluate(log_density, x) catch Problem(problem) { fail @stop(problem) }
+  if @curve.add(point) is some(bend) { fail @stop(:bends_upward(bend)) }
   @hull = Hull.of(@curve)
   point.value
+}
+
+fn Envelope.stop(edit self, problem: Problem) -> Problem {
+  @problem = problem
+  problem
 }
 
 fn checked(random: F64) -> F64 fails Problem {

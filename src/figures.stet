@@ -11,10 +11,16 @@ pub type Figures {
   pub readonly start_evaluations: Size,
 }
   claim @accepted + @rejected == @proposals
+  claim @squeezed <= @accepted
 
 // The share of proposals that were accepted, or none before the first.
 pub fn Figures.acceptance_rate(self) -> F64? {
   if @proposals == 0 { none } else { F64(@accepted) / F64(@proposals) }
+}
+
+// How many more proposals got past the lower envelope than were evaluated.
+pub spec fn Figures.spare_evaluations(self) -> Int {
+  (@proposals - @squeezed) - (@evaluations - @start_evaluations)
 }
 
 internal fn Figures.new(start_evaluations: Size) -> Figures {

@@ -17,6 +17,10 @@ pub fn find<E>(
   scale: F64,
   limit: Int,
 ) -> Foothold fails Problem | E {
+  claim if succeeds {
+    bounds.contains(result.found.x) and result.zeros.all(zero => bounds.contains(zero.x))
+  }
+
   var zeros = List<Point>()
   for turn in 1..=limit {
     bound = if turn % 2 == 0 { bounds.high } else { bounds.low }

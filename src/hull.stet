@@ -27,6 +27,8 @@ pub type Hull {
 const no_floor = Line { x: 0.0, y: -infinity, slope: 0.0 }
 
 pub fn Hull.of(curve: Curve) -> Hull {
+  claim every piece in result.pieces { curve.bounds.covers(piece.gap) }
+
   pieces = pieces_of(curve)
   log_areas = pieces.map(piece => piece.upper.log_area())
   log_upper_area = log_sum(log_areas)
@@ -65,6 +67,8 @@ fn Hull.pieces_at(self, x: F64) -> [Piece] {
 }
 
 fn pieces_of(curve: Curve) -> List<Piece> {
+  claim every piece in result { curve.bounds.covers(piece.gap) }
+
   (leftward, rightward) = ceilings(curve)
   last = curve.knots.size - 1
   var pieces: List<Piece> = [tail(leftward[0], curve.support.low, leftward[0].x)]
@@ -103,6 +107,9 @@ fn tail(line: Line, low: F64, high: F64) -> Piece {
 // A limit on the rise also holds for the knots further on. Passing it along keeps a new knot's
 // rounding from tilting a tail upward.
 fn ceilings(curve: Curve) -> (List<Line>, List<Line>) {
+  claim every line in result.0 { curve.bounds.contains(line.x) }
+  claim every line in result.1 { curve.bounds.contains(line.x) }
+
   var leftward = List<Line>(), rise = infinity
   for _, knot in reverse curve.knots {
     rise = min(rise, knot.rise_left)

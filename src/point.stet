@@ -14,17 +14,17 @@ pub data Rounding { absolute: F64 = 1e-8, relative: F64 = 1e-12 }
 // Working out a slope or a point on a line rounds too, even if the caller's values are exact.
 const own_rounding = 4.0 * F64.epsilon()
 
-pub fn Rounding.allowance(self, value: F64) -> F64 {
+internal fn Rounding.allowance(self, value: F64) -> F64 {
   @absolute + (@relative + own_rounding) * value.abs()
 }
 
 // The most and the least that a finite point's true value can be.
-pub fn Rounding.top(self, point: Point) -> F64 { point.value + @allowance(point.value) }
-pub fn Rounding.bottom(self, point: Point) -> F64 { point.value - @allowance(point.value) }
+internal fn Rounding.top(self, point: Point) -> F64 { point.value + @allowance(point.value) }
+internal fn Rounding.bottom(self, point: Point) -> F64 { point.value - @allowance(point.value) }
 
 // The fastest that a curve which bends only downward can climb, once it has passed `from` and then
 // `to`. It's negative if the curve has to fall.
-pub fn Rounding.rise(self, from: Point, to: Point) -> F64 {
+internal fn Rounding.rise(self, from: Point, to: Point) -> F64 {
   // A fall that overflows would say that nothing lies beyond. A gentler one is still a true limit.
   max((@top(to) - @bottom(from)) / (to.x - from.x).abs(), -F64.max_value())
 }

@@ -32,6 +32,8 @@ const coarsest_allowance = 0.25
 
 pub fn find<E>(log_density: fn(F64) -> F64 fails E, bounds: Bounds, options: Options) -> Start
     fails Problem | E {
+  claim if succeeds { identical(result.curve.bounds, bounds) }
+
   if not (bounds.low < bounds.high) { fail Problem.invalid_bounds(bounds) }
   if options.broken_rule() is some(rule) { fail Problem.invalid_option(rule) }
 
