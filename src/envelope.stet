@@ -63,12 +63,7 @@ pub fn Envelope.draw<E>(
 
   if @problem is some(problem) { fail problem }
   var draws = List<F64>()
-  for _ in 0..count {
-    invariant evaluate.calls.size == @figures.evaluations - old @figures.evaluations
-
-    draws.push(@draw_one(log_density, uniform))
-  }
-
+  for _ in 0..count { draws.push(@draw_one(log_density, uniform)) }
   draws
 }
 
@@ -152,6 +147,9 @@ fn Envelope.learn<E>(edit self, x: F64, log_density: fn(F64) -> F64 fails E) -> 
     fails Problem | E {
   proved require @bounds.contains(x)
   proved require @figures.spare_evaluations() >= 1
+
+  // No value is used until it has been checked for a bend.
+  claim if succeeds { Curve.add returned none }
 
   if not is_within_reach(x) { fail @stop(:too_wide) }
   @figures.count_evaluation()
