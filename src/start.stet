@@ -13,8 +13,8 @@ import ./point { Point, Rounding }
 import ./problem { Problem }
 
 pub data Options {
-  // Roughly where the peak is, and how wide. Good hints save evaluations, and bad ones do no other
-  // harm. A guess outside the bounds stands for the nearer end.
+  // Roughly where the peak is, and how wide. Good hints save evaluations, and bad ones don't bias
+  // the draws. A guess outside the bounds stands for the nearer end.
   guess: F64 = 0.0,
   scale: F64 = 1.0,
   rounding: Rounding = Rounding {},
