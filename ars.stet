@@ -45,6 +45,12 @@ pub fn sample<E>(
     every x in result.draws { range.low < x < range.high }
   }
 
+  // There's one search for starting points, and it gets the caller's own bounds and options.
+  claim start.find.calls.size == 1
+  claim before start.find(_, searched, used) {
+    identical(searched, range) and identical(used, options)
+  }
+
   var learned = Envelope.new(log_density, range, options)
   draws = learned.draw(count, log_density, uniform)
   Sample { draws, envelope: learned }

@@ -1,7 +1,7 @@
 // This file is only here for its proofs. A claim can't see the calls of a closure, so these laws
 // give the package a density and random numbers that come from ports, and may be anything.
 
-import ./ars { Bounds, Envelope, Options }
+import ./ars { Bounds, Envelope, Options, Sample }
 
 pub port Density {
   log_at(x: F64) -> F64
@@ -9,6 +9,13 @@ pub port Density {
 
 pub port Uniform {
   next() -> F64
+}
+
+pub fn sample(count: Size, bounds: Bounds, options: Options) -> Sample {
+  claim before Density.log_at(x) { bounds.low < x < bounds.high }
+  claim terminates
+
+  ars.sample(count, x => Density.log_at(x), bounds, () => Uniform.next(), options)
 }
 
 pub fn start(bounds: Bounds, options: Options) -> Envelope {
@@ -24,4 +31,11 @@ pub fn draw(edit envelope: Envelope, count: Size) -> List<F64> {
   claim terminates
 
   envelope.draw(count, x => Density.log_at(x), () => Uniform.next())
+}
+
+pub fn draw_one(edit envelope: Envelope) -> F64 {
+  claim before Density.log_at(x) { (old envelope).bounds.low < x < (old envelope).bounds.high }
+  claim terminates
+
+  envelope.draw_one(x => Density.log_at(x), () => Uniform.next())
 }
