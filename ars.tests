@@ -120,3 +120,37 @@ test "random numbers at the ends of their range never give a draw on a bound" {
 
   expect 0.0 < x < 1.0
 }
+
+// Tries one proposal on a copy of the envelope.
+fn is_accepted(start: Envelope, log_density: fn(F64) -> F64, numbers: [F64]) -> Bool {
+  var learned = copy start
+  _ = propose_once(edit learned, log_density, numbers) catch OutOfNumbers(_) { return false }
+  true
+}
+
+test "a proposal is accepted exactly when its height is under the density" (
+  seed: u32,
+  earlier_draws: u8,
+) {
+  var rng = random.new(seed)
+  start = sample(earlier_draws, bell, Bounds {}, () => rng.float()).envelope
+  (which_piece, how_far) = (rng.float(), rng.float())
+  var probe = copy start
+  x = propose_once(edit probe, bell, [which_piece, how_far, 0.0])
+  share = (bell(x) - start.upper(x)).exp()
+  expect is_accepted(start, bell, [which_piece, how_far, share * (1.0 - 1e-12)])
+  expect not is_accepted(start, bell, [which_piece, how_far, share * (1.0 + 1e-12)])
+}
+
+test "a proposal on a known point is judged by that point's value, with no evaluation" {
+  // The room for rounding keeps the envelopes apart there. A tail's first place is its knot.
+  start = Envelope.new(bell, Bounds {}, Options { rounding: Rounding { absolute: 0.1 } })
+  share = (-0.1).exp()
+  expect is_accepted(start, _ => panic("evaluated"), [0.0, 0.0, share - 1e-9])
+  expect not is_accepted(start, _ => panic("evaluated"), [0.0, 0.0, share + 1e-9])
+}
+
+test "a place where the density is zero is never drawn, even at a height of 0" {
+  start = Envelope.new(bell, Bounds {})
+  expect not is_accepted(start, _ => -F64.infinity(), [0.0, 0.5, 0.0])
+}

@@ -1,7 +1,9 @@
 // This file is only here for its proofs. A claim can't see the calls of a closure, so these laws
 // give the package a density and random numbers that come from ports, and may be anything.
 
-import ./ars { Bounds, Envelope, Options, Sample }
+import ./ars { Bounds, Envelope, Options, Point, Sample }
+import ./src/density
+import ./src/hull { Hull }
 
 pub port Density {
   log_at(x: F64) -> F64
@@ -37,5 +39,30 @@ pub fn draw_one(edit envelope: Envelope) -> F64 {
   claim before Density.log_at(x) { (old envelope).bounds.low < x < (old envelope).bounds.high }
   claim terminates
 
+  // A proposal gets the latest three numbers, just as they came: two to place it, and its height.
+  claim before Hull.propose(_, which_piece, how_far) {
+    is_recent(which_piece, 3) and is_recent(how_far, 2)
+  }
+
+  claim before Envelope.decide(_, _, height, _) { is_recent(height, 1) }
+
   envelope.draw_one(x => Density.log_at(x), () => Uniform.next())
+}
+
+// Whether this is the random number that was taken `back` numbers ago, where the latest is 1.
+spec fn is_recent(number: F64, back: Int) -> Bool {
+  calls = Uniform.next.calls
+  1 <= back <= calls.size and identical(calls[calls.size - back].result, some(number))
+}
+
+// An evaluation is one call of the density, and gives its value. The lowest float stands for zero.
+pub fn evaluate(x: F64) -> Point {
+  claim if succeeds {
+    Density.log_at.calls.size == 1
+      and identical(result.x, x)
+      and last Density.log_at(x) returned value
+      and result.value == if value == -F64.max_value() { -F64.infinity() } else { value }
+  }
+
+  density.evaluate(place => Density.log_at(place), x)
 }

@@ -77,6 +77,23 @@ pub fn Envelope.draw_one<E>(
   claim identical(@bounds, old @bounds)
   claim evaluate.calls.size == @figures.evaluations - old @figures.evaluations
 
+  // Each proposal comes from the latest upper envelope, and the first that's accepted is the draw.
+  claim before Envelope.decide(learned, proposal, _, _) {
+    last Hull.propose(learned.hull, _, _) returned made and identical(made, proposal)
+  }
+
+  claim succeeds == (Envelope.decide returned true)
+  claim if succeeds {
+    last Envelope.decide(_, proposal, _, _) returned true and identical(result, proposal.x)
+  }
+
+  claim before Hull.propose(_, _, _) { not Envelope.decide returned true }
+
+  // No random number serves two proposals.
+  claim before Envelope.decide(_, _, _, _) {
+    next_random.calls.size == 3 * (Envelope.decide.calls.size + 1)
+  }
+
   // A bend stops this call and every later one, and its points are what they fail with.
   claim every Curve.add returned found {
     if found is some(bend) { fails and identical(@problem, some(:bends_upward(bend))) }
@@ -88,10 +105,11 @@ pub fn Envelope.draw_one<E>(
   if @problem is some(problem) { fail problem }
   for _ in 0..longest_run {
     invariant evaluate.calls.size == @figures.evaluations - old @figures.evaluations
+    invariant next_random.calls.size == 3 * Envelope.decide.calls.size
 
-    which_piece = checked(uniform())
-    how_far = checked(uniform())
-    height = checked(uniform())
+    which_piece = next_random(uniform)
+    how_far = next_random(uniform)
+    height = next_random(uniform)
     proposal = @hull.propose(which_piece, how_far)
     if @decide(proposal, height, log_density) { return proposal.x }
   }
@@ -113,14 +131,27 @@ fn Envelope.decide<E>(
   height: F64,
   log_density: fn(F64) -> F64 fails E,
 ) -> Bool fails Problem | E {
+  spec is_possible = old @curve.support.contains(proposal.x)
+  spec is_squeezed = is_possible and reaches(proposal.lower, proposal, height)
+  spec known = (old @curve).known_value(proposal.x)
+
   claim @figures.proposals == old @figures.proposals + 1
+  claim if not is_possible { succeeds and not result }
 
   // The lower envelope accepts whatever is under it, and that costs no evaluation.
-  claim if old @curve.support.contains(proposal.x) and is_under(proposal, height, proposal.lower) {
-    succeeds and result and @figures.squeezed == old @figures.squeezed + 1
+  claim if is_squeezed { succeeds and result and evaluate never called }
+  claim @figures.squeezed == old @figures.squeezed + if is_squeezed { 1 } else { 0 }
+
+  // Anything else is accepted exactly when it's under the density, whether that's known or new.
+  claim if is_possible and not is_squeezed and known is some(value) {
+    succeeds and result == reaches(value, proposal, height) and evaluate never called
   }
 
-  claim @figures.squeezed == old @figures.squeezed or evaluate never called
+  claim if is_possible and not is_squeezed and known is none and succeeds {
+    last evaluate returned point
+      and identical(point.x, proposal.x)
+      and result == reaches(point.value, proposal, height)
+  }
 
   @figures.count_proposal()
 
@@ -140,6 +171,11 @@ fn Envelope.decide<E>(
 // Whether the spot at this share of the upper envelope's height is under a log density's value.
 fn is_under(proposal: Proposal, height: F64, value: F64) -> Bool {
   height < (value - proposal.upper).exp()
+}
+
+// The claims' own statement of that test, so that a slip in `is_under` can't change them too.
+spec fn reaches(log_value: F64, proposal: Proposal, height: F64) -> Bool {
+  (log_value - proposal.upper).exp() > height
 }
 
 // Evaluates the density at a new place, and tightens the envelopes.
@@ -164,6 +200,7 @@ fn Envelope.stop(edit self, problem: Problem) -> Problem {
   problem
 }
 
-fn checked(random: F64) -> F64 fails Problem {
-  if 0.0 <= random <= 1.0 { random } else { fail :invalid_random(random) }
+fn next_random<E>(uniform: fn() -> F64 fails E) -> F64 fails Problem | E {
+  random = uniform()
+  if 0.0 <= random <= 1.0 { random } else { fail Problem.invalid_random(random) }
 }
