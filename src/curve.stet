@@ -15,11 +15,13 @@ pub type Curve {
   pub readonly rounding: Rounding,
   // The bounds, less any outer part where the density has turned out to be zero.
   pub readonly support: Bounds,
-  // These are in order of x.
   pub readonly knots: List<Knot>,
 } where knots.size >= 1
   claim @bounds.covers(@support)
-  claim every knot in @knots { @bounds.contains(knot.point.x) }
+  claim every knot in @knots { @support.contains(knot.point.x) }
+  claim every i in 0..@knots.size {
+    every j in i + 1..@knots.size { @knots[i].point.x < @knots[j].point.x }
+  }
 
 pub fn Curve.new(bounds: Bounds, rounding: Rounding, first: Point) -> Curve {
   proved require bounds.contains(first.x)
@@ -27,8 +29,31 @@ pub fn Curve.new(bounds: Bounds, rounding: Rounding, first: Point) -> Curve {
   Curve { bounds, rounding, support: bounds, knots: [Knot { point: first }] }
 }
 
+// Whether the curve takes account of a point: as a knot, or as a zero that's outside the support.
+pub spec fn Curve.knows(self, point: Point) -> Bool {
+  if point.value == -infinity {
+    not @support.contains(point.x)
+  } else {
+    any knot in @knots { identical(knot.point, point) }
+  }
+}
+
+pub spec fn Curve.has_knot_at(self, x: F64) -> Bool {
+  any knot in @knots { knot.point.x == x }
+}
+
+// Whether any place in this gap is a new one, where the density may be above zero.
+pub spec fn Curve.is_unexplored(self, gap: Bounds) -> Bool {
+  @support.covers(gap) and every knot in @knots { not gap.contains(knot.point.x) }
+}
+
 // Returns the value at x, if it's one of the knots.
 pub fn Curve.known_value(self, x: F64) -> F64? {
+  claim (result is not none) == @has_knot_at(x)
+  claim every knot in @knots {
+    if knot.point.x == x { identical(result, some(knot.point.value)) }
+  }
+
   knot = try @knots.get(@knots_before(x))
   if knot.point.x == x { knot.point.value } else { none }
 }
@@ -41,14 +66,35 @@ pub fn Curve.highest(self) -> Point {
 // Adds a point that isn't yet known, whose value is finite or negative infinity. If the curve then
 // bends upward, this returns the points that show it, and the curve is of no further use.
 pub fn Curve.add(edit self, point: Point) -> Bend? {
-  proved require @bounds.contains(point.x)
+  proved require @bounds.contains(point.x) and not @has_knot_at(point.x)
+  proved require point.value == -infinity or @support.contains(point.x)
   claim identical(@bounds, old @bounds)
+
+  // The point is kept, nothing is forgotten, and nothing is made up.
+  claim if result is none { @knows(point) }
+  claim every known: Point {
+    if (old self).knows(known) { @knows(known) }
+  }
+
+  claim every knot in @knots {
+    identical(knot.point, point)
+      or any earlier in old @knots { identical(earlier.point, knot.point) }
+  }
+
+  claim every (now, before) in [
+    (@support.low, old @support.low),
+    (@support.high, old @support.high),
+  ] {
+    now == before or (point.value == -infinity and now == point.x)
+  }
 
   if point.value == -infinity { @add_zero(point) } else { @add_knot(point) }
 }
 
 // A density whose log bends only downward is positive on one unbroken stretch.
 fn Curve.add_zero(edit self, point: Point) -> Bend? {
+  proved require not @has_knot_at(point.x)
+
   at = @knots_before(point.x)
   if 0 < at < @knots.size {
     return Bend { left: @knots[at - 1].point, middle: point, right: @knots[at].point }
@@ -62,7 +108,7 @@ fn Curve.add_zero(edit self, point: Point) -> Bend? {
 }
 
 fn Curve.add_knot(edit self, point: Point) -> Bend? {
-  proved require @bounds.contains(point.x)
+  proved require @support.contains(point.x) and not @has_knot_at(point.x)
 
   rounding = @rounding
   var added = Knot { point }

@@ -20,6 +20,8 @@ pub type Envelope {
   hull: Hull,
 }
   claim identical(@bounds, @curve.bounds)
+  // The envelopes are never out of date. After a bend, they stay as they were before it.
+  claim if @problem is none { identical(@hull, Hull.of(@curve)) }
   // After the start, only a proposal that wasn't squeezed can cost an evaluation.
   claim @figures.spare_evaluations() >= 0
 
@@ -35,6 +37,7 @@ pub fn Envelope.new<E>(
 ) -> Envelope fails Problem | E {
   claim if succeeds { identical(result.bounds, bounds) and result.problem is none }
   claim if succeeds { result.figures.proposals == 0 }
+  claim every evaluate returned point { fails or result.knows(point) }
 
   found = start.find(log_density, bounds, options)
   hull = Hull.of(found.curve)
@@ -60,10 +63,16 @@ pub fn Envelope.draw<E>(
   claim if @problem is some(kept) { fails Problem(reported) and identical(reported, kept) }
   claim if old @problem is not none { identical(self, old self) }
   claim evaluate.calls.size == @figures.evaluations - old @figures.evaluations
+  claim has_learned(self, old self)
 
   if @problem is some(problem) { fail problem }
   var draws = List<F64>()
-  for _ in 0..count { draws.push(@draw_one(log_density, uniform)) }
+  for _ in 0..count {
+    invariant has_learned(self, old self)
+
+    draws.push(@draw_one(log_density, uniform))
+  }
+
   draws
 }
 
@@ -76,6 +85,8 @@ pub fn Envelope.draw_one<E>(
   claim @figures.accepted == old @figures.accepted + if succeeds { 1 } else { 0 }
   claim identical(@bounds, old @bounds)
   claim evaluate.calls.size == @figures.evaluations - old @figures.evaluations
+
+  claim has_learned(self, old self)
 
   // Each proposal comes from the latest upper envelope, and the first that's accepted is the draw.
   claim before Envelope.decide(learned, proposal, _, _) {
@@ -105,6 +116,7 @@ pub fn Envelope.draw_one<E>(
   if @problem is some(problem) { fail problem }
   for _ in 0..longest_run {
     invariant evaluate.calls.size == @figures.evaluations - old @figures.evaluations
+    invariant has_learned(self, old self)
     invariant next_random.calls.size == 3 * Envelope.decide.calls.size
 
     which_piece = next_random(uniform)
@@ -123,6 +135,16 @@ pub fn Envelope.lower(self, x: F64) -> F64 { @hull.lower(x) }
 
 // The evaluated points where the density isn't zero, from left to right.
 pub fn Envelope.points(self) -> List<Point> { @curve.knots.map(knot => knot.point) }
+
+// Whether the envelopes rest on this evaluated point.
+pub spec fn Envelope.knows(self, point: Point) -> Bool { @curve.knows(point) }
+
+// Whether an envelope knows all that it did before, and all the evaluations since, unless one of
+// them stopped it.
+spec fn has_learned(now: Envelope, earlier: Envelope) -> Bool {
+  (every point: Point { not earlier.knows(point) or now.knows(point) })
+    and every evaluate returned point { now.knows(point) or now.problem is not none }
+}
 
 // Counts a proposal, and returns whether it's accepted.
 fn Envelope.decide<E>(
@@ -181,22 +203,23 @@ spec fn reaches(log_value: F64, proposal: Proposal, height: F64) -> Bool {
 // Evaluates the density at a new place, and tightens the envelopes.
 fn Envelope.learn<E>(edit self, x: F64, log_density: fn(F64) -> F64 fails E) -> F64
     fails Problem | E {
-  proved require @bounds.contains(x)
+  proved require @curve.support.contains(x) and not @curve.has_knot_at(x)
   proved require @figures.spare_evaluations() >= 1
 
   // No value is used until it has been checked for a bend.
   claim if succeeds { Curve.add returned none }
 
-  if not is_within_reach(x) { fail @stop(:too_wide) }
+  if not is_within_reach(x) { fail stop(edit @problem, :too_wide) }
   @figures.count_evaluation()
-  point = evaluate(log_density, x) catch Problem(problem) { fail @stop(problem) }
-  if @curve.add(point) is some(bend) { fail @stop(:bends_upward(bend)) }
+  point = evaluate(log_density, x) catch Problem(problem) { fail stop(edit @problem, problem) }
+  if @curve.add(point) is some(bend) { fail stop(edit @problem, :bends_upward(bend)) }
   @hull = Hull.of(@curve)
   point.value
 }
 
-fn Envelope.stop(edit self, problem: Problem) -> Problem {
-  @problem = problem
+// This can't be a method, since after a bend the envelope's claims only hold once it has stopped.
+fn stop(edit kept: Problem?, problem: Problem) -> Problem {
+  kept = problem
   problem
 }
 

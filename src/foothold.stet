@@ -21,8 +21,23 @@ pub fn find<E>(
     bounds.contains(result.found.x) and result.zeros.all(zero => bounds.contains(zero.x))
   }
 
+  claim if succeeds { result.found.value > -infinity }
+  claim if succeeds {
+    every zero in result.zeros { zero.value == -infinity and zero.x != result.found.x }
+  }
+
+  claim if succeeds { evaluate.calls.size == result.zeros.size + 1 }
+  claim every evaluate returned point {
+    fails or identical(point, result.found) or any zero in result.zeros { identical(zero, point) }
+  }
+
   var zeros = List<Point>()
   for turn in 1..=limit {
+    invariant evaluate.calls.size == zeros.size
+    invariant every evaluate returned seen {
+      any zero in zeros { identical(zero, seen) }
+    }
+
     bound = if turn % 2 == 0 { bounds.high } else { bounds.low }
     x = toward(center, bound, scattered(turn / 2), scale)
     if not bounds.contains(x) or not is_within_reach(x) or zeros.any(zero => zero.x == x) {

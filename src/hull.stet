@@ -27,7 +27,7 @@ pub type Hull {
 const no_floor = Line { x: 0.0, y: -infinity, slope: 0.0 }
 
 pub fn Hull.of(curve: Curve) -> Hull {
-  claim every piece in result.pieces { curve.bounds.covers(piece.gap) }
+  claim every piece in result.pieces { curve.is_unexplored(piece.gap) }
 
   pieces = pieces_of(curve)
   log_areas = pieces.map(piece => piece.upper.log_area())
@@ -67,7 +67,7 @@ fn Hull.pieces_at(self, x: F64) -> [Piece] {
 }
 
 fn pieces_of(curve: Curve) -> List<Piece> {
-  claim every piece in result { curve.bounds.covers(piece.gap) }
+  claim every piece in result { curve.is_unexplored(piece.gap) }
 
   (leftward, rightward) = ceilings(curve)
   last = curve.knots.size - 1
@@ -107,8 +107,9 @@ fn tail(line: Line, low: F64, high: F64) -> Piece {
 // A limit on the rise also holds for the knots further on. Passing it along keeps a new knot's
 // rounding from tilting a tail upward.
 fn ceilings(curve: Curve) -> (List<Line>, List<Line>) {
-  claim every line in result.0 { curve.bounds.contains(line.x) }
-  claim every line in result.1 { curve.bounds.contains(line.x) }
+  claim result.0.size == curve.knots.size and result.1.size == curve.knots.size
+  claim every at, knot in curve.knots { result.0[at].x == knot.point.x }
+  claim every at, knot in curve.knots { result.1[at].x == knot.point.x }
 
   var leftward = List<Line>(), rise = infinity
   for _, knot in reverse curve.knots {

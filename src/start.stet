@@ -33,6 +33,8 @@ const coarsest_allowance = 0.25
 pub fn find<E>(log_density: fn(F64) -> F64 fails E, bounds: Bounds, options: Options) -> Start
     fails Problem | E {
   claim if succeeds { identical(result.curve.bounds, bounds) }
+  claim if succeeds { result.evaluations == evaluate.calls.size }
+  claim every evaluate returned point { fails or result.curve.knows(point) }
 
   if not (bounds.low < bounds.high) { fail Problem.invalid_bounds(bounds) }
   if options.broken_rule() is some(rule) { fail Problem.invalid_option(rule) }
@@ -42,9 +44,17 @@ pub fn find<E>(log_density: fn(F64) -> F64 fails E, bounds: Bounds, options: Opt
   if not is_within_reach(center) { fail Problem.too_wide }
   first = foothold.find(log_density, bounds, center, options.scale, limit)
   var curve = Curve.new(bounds, options.rounding, first.found)
-  for zero in first.zeros { _ = curve.add(zero) }  // With one knot, there can't be a bend.
+  for at, zero in first.zeros {
+    invariant curve.knots.size == 1 and identical(curve.knots[0].point, first.found)
+    invariant every done in first.zeros[..at] { curve.knows(done) }
+
+    _ = curve.add(zero)  // With one knot, there can't be a bend.
+  }
 
   for evaluations in first.zeros.size + 1..=limit {
+    invariant evaluate.calls.size == evaluations
+    invariant every evaluate returned seen { curve.knows(seen) }
+
     hull = Hull.of(curve)
     if hull.log_upper_area - hull.log_lower_area <= widest_log_ratio {
       return Start { curve, evaluations }
