@@ -8,6 +8,7 @@
 pub module
 
 import ./src/bounds
+import ./src/curve { Curve }
 import ./src/envelope
 import ./src/figures
 import ./src/point
@@ -49,6 +50,13 @@ pub fn sample<E>(
   claim start.find.calls.size == 1
   claim before start.find(_, searched, used) {
     identical(searched, range) and identical(used, options)
+  }
+
+  // A bend is what the call fails with, whether it's found during the start or among the draws.
+  claim every Curve.add returned found {
+    if found is some(bend) {
+      fails Problem(reported) and identical(reported, :bends_upward(bend))
+    }
   }
 
   var learned = Envelope.new(log_density, range, options)

@@ -86,6 +86,49 @@ test "a bend stops the sampling for good, and its points are returned" (seed: u3
   )
 }
 
+test "sample stops at the first value that shows a bend, and returns that point" {
+  // The start takes three evaluations here, so the later spikes are met among the draws.
+  spiked_call = each(3, 4, 5, 30, 100)
+  var rng = random.new(2), calls = List<Point>()
+  _ = sample(
+    1_000_000,
+    x => {
+      calls.push(Point { x, value: if calls.size + 1 == spiked_call { 9.0 } else { bell(x) } })
+      calls[calls.size - 1].value
+    },
+    Bounds {},
+    () => rng.float(),
+  ) catch :bends_upward(Bend { left, middle, right }) {
+    expect calls.size == spiked_call
+    expect calls.has(left) and calls.has(middle) and calls.has(right)
+    expect left.x < middle.x < right.x and max(left.value, right.value) == 9.0
+    return
+  }
+
+  panic("the spike was missed")
+}
+
+test "a hole in the density stops the sampling for good, wherever it's met" (seed: u32) {
+  var rng = random.new(seed), learned = sample(300, bell, Bounds {}, () => rng.float()).envelope
+  which_piece = 0.1 + 0.8 * rng.float()
+  hole = -F64.infinity()
+  expect propose_once(edit learned, _ => hole, [which_piece, 0.5, 1.0]) fails :bends_upward(_)
+  some(:bends_upward(Bend { left, middle, right })) = learned.problem else panic("it's kept")
+  expect left.x < middle.x < right.x and middle.value == hole
+  expect learned.points().has(left) and learned.points().has(right)
+}
+
+test "a proposal that's too far out to evaluate stops the sampling for good" {
+  scale = 1e307
+  var learned = Envelope.new(x => -x.abs() / scale, Bounds {}, Options { scale })
+
+  // This is about twelve scales out, in one tail or the other.
+  numbers = [each(0.0, 1.0), 0.99998, 0.0]
+  expect propose_once(edit learned, _ => panic("evaluated"), numbers) fails :too_wide
+  expect learned.problem == :too_wide
+  expect learned.draw(1, _ => panic("evaluated"), () => panic("proposed")) fails :too_wide
+}
+
 test "a value that isn't a number stops the sampling for good" {
   var learned = Envelope.new(bell, Bounds {})
   expect propose_once(edit learned, _ => F64.nan(), [0.5, 0.5, 0.999]) fails :invalid_value(_)
@@ -99,6 +142,19 @@ test "the caller's own failure passes through, and the envelope can still be use
   expect learned.draw(1000, _ => fail Unavailable {}, () => rng.float()) fails Unavailable {}
   expect learned.figures.rejected == 1
   expect learned.figures.evaluations == learned.figures.start_evaluations + 1
+  expect learned.draw(10, bell, () => rng.float()).size == 10
+}
+
+test "a Problem from a density that itself draws is the caller's own, and stops nothing" {
+  var rng = random.new(1), learned = Envelope.new(bell, Bounds {})
+  expect learned.draw(1000, _ => fail Problem.too_wide, () => rng.float()) fails :too_wide
+  expect learned.problem is none
+}
+
+test "an envelope can still be used after bad random numbers" {
+  var rng = random.new(1), learned = Envelope.new(bell, Bounds {})
+  number = each(1.0, 2.0)
+  expect learned.draw(1, bell, () => number) fails :stuck(_) | :invalid_random(_)
   expect learned.draw(10, bell, () => rng.float()).size == 10
 }
 

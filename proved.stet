@@ -2,6 +2,7 @@
 // give the package a density and random numbers that come from ports, and may be anything.
 
 import ./ars { Bounds, Envelope, Options, Point, Sample }
+import ./src/curve { Curve }
 import ./src/density
 import ./src/hull { Hull }
 
@@ -15,6 +16,8 @@ pub port Uniform {
 
 pub fn sample(count: Size, bounds: Bounds, options: Options) -> Sample {
   claim before Density.log_at(x) { bounds.low < x < bounds.high }
+  claim before Density.log_at(_) { is_unbent() }
+  claim before Uniform.next() { is_unbent() }
   claim terminates
 
   ars.sample(count, x => Density.log_at(x), bounds, () => Uniform.next(), options)
@@ -22,6 +25,7 @@ pub fn sample(count: Size, bounds: Bounds, options: Options) -> Sample {
 
 pub fn start(bounds: Bounds, options: Options) -> Envelope {
   claim before Density.log_at(x) { bounds.low < x < bounds.high }
+  claim before Density.log_at(_) { is_unbent() }
   claim Density.log_at.calls.size <= max(options.max_start_evaluations, 0)
   claim terminates
 
@@ -30,6 +34,8 @@ pub fn start(bounds: Bounds, options: Options) -> Envelope {
 
 pub fn draw(edit envelope: Envelope, count: Size) -> List<F64> {
   claim before Density.log_at(x) { (old envelope).bounds.low < x < (old envelope).bounds.high }
+  claim before Density.log_at(_) { is_unbent() }
+  claim before Uniform.next() { is_unbent() }
   claim terminates
 
   envelope.draw(count, x => Density.log_at(x), () => Uniform.next())
@@ -37,6 +43,8 @@ pub fn draw(edit envelope: Envelope, count: Size) -> List<F64> {
 
 pub fn draw_one(edit envelope: Envelope) -> F64 {
   claim before Density.log_at(x) { (old envelope).bounds.low < x < (old envelope).bounds.high }
+  claim before Density.log_at(_) { is_unbent() }
+  claim before Uniform.next() { is_unbent() }
   claim terminates
 
   // A proposal gets the latest three numbers, just as they came: two to place it, and its height.
@@ -47,6 +55,11 @@ pub fn draw_one(edit envelope: Envelope) -> F64 {
   claim before Envelope.decide(_, _, height, _) { is_recent(height, 1) }
 
   envelope.draw_one(x => Density.log_at(x), () => Uniform.next())
+}
+
+// Whether no bend has been found yet.
+spec fn is_unbent() -> Bool {
+  every Curve.add returned found { found is none }
 }
 
 // Whether this is the random number that was taken `back` numbers ago, where the latest is 1.

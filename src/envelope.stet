@@ -22,6 +22,7 @@ pub type Envelope {
   claim identical(@bounds, @curve.bounds)
   // The envelopes are never out of date. After a bend, they stay as they were before it.
   claim if @problem is none { identical(@hull, Hull.of(@curve)) }
+  claim if @problem is some(kept) { is_final(kept) }
   // After the start, only a proposal that wasn't squeezed can cost an evaluation.
   claim @figures.spare_evaluations() >= 0
 
@@ -38,6 +39,11 @@ pub fn Envelope.new<E>(
   claim if succeeds { identical(result.bounds, bounds) and result.problem is none }
   claim if succeeds { result.figures.proposals == 0 }
   claim every evaluate returned point { fails or result.knows(point) }
+  claim every Curve.add returned found {
+    if found is some(bend) {
+      fails Problem(reported) and identical(reported, :bends_upward(bend))
+    }
+  }
 
   found = start.find(log_density, bounds, options)
   hull = Hull.of(found.curve)
@@ -64,11 +70,17 @@ pub fn Envelope.draw<E>(
   claim if old @problem is not none { identical(self, old self) }
   claim evaluate.calls.size == @figures.evaluations - old @figures.evaluations
   claim has_learned(self, old self)
+  claim every Curve.add returned found {
+    if found is some(bend) { identical(@problem, some(:bends_upward(bend))) }
+  }
+
+  claim if fails Problem(reported) and is_final(reported) { identical(@problem, some(reported)) }
 
   if @problem is some(problem) { fail problem }
   var draws = List<F64>()
   for _ in 0..count {
     invariant has_learned(self, old self)
+    invariant every Curve.add returned found { found is none }
 
     draws.push(@draw_one(log_density, uniform))
   }
@@ -112,11 +124,13 @@ pub fn Envelope.draw_one<E>(
 
   claim if @problem is some(kept) { fails Problem(reported) and identical(reported, kept) }
   claim if old @problem is not none { identical(self, old self) }
+  claim if fails Problem(reported) and is_final(reported) { identical(@problem, some(reported)) }
 
   if @problem is some(problem) { fail problem }
   for _ in 0..longest_run {
     invariant evaluate.calls.size == @figures.evaluations - old @figures.evaluations
     invariant has_learned(self, old self)
+    invariant every Curve.add returned found { found is none }
     invariant next_random.calls.size == 3 * Envelope.decide.calls.size
 
     which_piece = next_random(uniform)
@@ -135,6 +149,11 @@ pub fn Envelope.lower(self, x: F64) -> F64 { @hull.lower(x) }
 
 // The evaluated points where the density isn't zero, from left to right.
 pub fn Envelope.points(self) -> List<Point> { @curve.knots.map(knot => knot.point) }
+
+// The problems that are the density's fault, and so would come back however long it was sampled.
+spec fn is_final(problem: Problem) -> Bool {
+  problem is :bends_upward(_) | :invalid_value(_) | :too_wide
+}
 
 // Whether the envelopes rest on this evaluated point.
 pub spec fn Envelope.knows(self, point: Point) -> Bool { @curve.knows(point) }

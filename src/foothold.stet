@@ -9,6 +9,13 @@ import ./problem { Problem }
 
 pub data Foothold { found: Point, zeros: List<Point> }
 
+// Whether it has one place above zero, and zeros at other places, all inside the bounds.
+pub spec fn Foothold.is_within(self, bounds: Bounds) -> Bool {
+  bounds.contains(@found.x) and @found.value > -infinity and every zero in @zeros {
+    bounds.contains(zero.x) and zero.value == -infinity and zero.x != @found.x
+  }
+}
+
 // Starts at `center`, and tries at most `limit` places.
 pub fn find<E>(
   log_density: fn(F64) -> F64 fails E,
@@ -17,15 +24,7 @@ pub fn find<E>(
   scale: F64,
   limit: Int,
 ) -> Foothold fails Problem | E {
-  claim if succeeds {
-    bounds.contains(result.found.x) and result.zeros.all(zero => bounds.contains(zero.x))
-  }
-
-  claim if succeeds { result.found.value > -infinity }
-  claim if succeeds {
-    every zero in result.zeros { zero.value == -infinity and zero.x != result.found.x }
-  }
-
+  claim if succeeds { result.is_within(bounds) }
   claim if succeeds { evaluate.calls.size == result.zeros.size + 1 }
   claim every evaluate returned point {
     fails or identical(point, result.found) or any zero in result.zeros { identical(zero, point) }
@@ -33,6 +32,7 @@ pub fn find<E>(
 
   var zeros = List<Point>()
   for turn in 1..=limit {
+    invariant every zero in zeros { bounds.contains(zero.x) and zero.value == -infinity }
     invariant evaluate.calls.size == zeros.size
     invariant every evaluate returned seen {
       any zero in zeros { identical(zero, seen) }

@@ -6,7 +6,7 @@
 import ./bounds { Bounds }
 import ./curve { Curve }
 import ./density { evaluate, is_within_reach }
-import ./foothold
+import ./foothold { Foothold }
 import ./hull { Hull }
 import ./line { infinity }
 import ./point { Point, Rounding }
@@ -35,6 +35,11 @@ pub fn find<E>(log_density: fn(F64) -> F64 fails E, bounds: Bounds, options: Opt
   claim if succeeds { identical(result.curve.bounds, bounds) }
   claim if succeeds { result.evaluations == evaluate.calls.size }
   claim every evaluate returned point { fails or result.curve.knows(point) }
+  claim every Curve.add returned found {
+    if found is some(bend) {
+      fails Problem(reported) and identical(reported, :bends_upward(bend))
+    }
+  }
 
   if not (bounds.low < bounds.high) { fail Problem.invalid_bounds(bounds) }
   if options.broken_rule() is some(rule) { fail Problem.invalid_option(rule) }
@@ -43,15 +48,9 @@ pub fn find<E>(log_density: fn(F64) -> F64 fails E, bounds: Bounds, options: Opt
   center = first_place(bounds, options)
   if not is_within_reach(center) { fail Problem.too_wide }
   first = foothold.find(log_density, bounds, center, options.scale, limit)
-  var curve = Curve.new(bounds, options.rounding, first.found)
-  for at, zero in first.zeros {
-    invariant curve.knots.size == 1 and identical(curve.knots[0].point, first.found)
-    invariant every done in first.zeros[..at] { curve.knows(done) }
-
-    _ = curve.add(zero)  // With one knot, there can't be a bend.
-  }
-
+  var curve = first_curve(first, bounds, options.rounding)
   for evaluations in first.zeros.size + 1..=limit {
+    invariant every Curve.add returned found { found is none }
     invariant evaluate.calls.size == evaluations
     invariant every evaluate returned seen { curve.knows(seen) }
 
@@ -67,6 +66,26 @@ pub fn find<E>(log_density: fn(F64) -> F64 fails E, bounds: Bounds, options: Opt
   }
 
   fail Problem.no_start(limit)
+}
+
+fn first_curve(first: Foothold, bounds: Bounds, rounding: Rounding) -> Curve {
+  proved require first.is_within(bounds)
+  claim identical(result.bounds, bounds)
+  claim result.knows(first.found) and every zero in first.zeros { result.knows(zero) }
+
+  // With one knot, there can't be a bend.
+  claim every Curve.add returned found { found is none }
+
+  var curve = Curve.new(bounds, rounding, first.found)
+  for at, zero in first.zeros {
+    invariant every Curve.add returned found { found is none }
+    invariant curve.knots.size == 1 and identical(curve.knots[0].point, first.found)
+    invariant every done in first.zeros[..at] { curve.knows(done) }
+
+    _ = curve.add(zero)
+  }
+
+  curve
 }
 
 fn Options.broken_rule(self) -> Text? {
