@@ -1,5 +1,7 @@
 // All that the evaluations so far have shown about a log density.
 
+part limits
+
 import ./bounds { Bounds }
 import ./line { infinity }
 import ./point { Bend, Point, Rounding }
@@ -18,24 +20,27 @@ pub type Curve {
   pub readonly knots: List<Knot>,
 } where knots.size >= 1
   claim @bounds.covers(@support)
-  claim every knot in @knots { @support.contains(knot.point.x) }
+  claim every knot in @knots {
+    @support.contains(knot.point.x) and knot.point.value != -infinity
+  }
   claim every i in 0..@knots.size {
     every j in i + 1..@knots.size { @knots[i].point.x < @knots[j].point.x }
   }
+  claim every knot in @knots { knot.is_limited_by(@knots, @rounding) }
 
 pub fn Curve.new(bounds: Bounds, rounding: Rounding, first: Point) -> Curve {
-  proved require bounds.contains(first.x)
+  proved require bounds.contains(first.x) and first.value != -infinity
 
   Curve { bounds, rounding, support: bounds, knots: [Knot { point: first }] }
 }
 
 // Whether the curve takes account of a point: as a knot, or as a zero that's outside the support.
 pub spec fn Curve.knows(self, point: Point) -> Bool {
-  if point.value == -infinity {
-    not @support.contains(point.x)
-  } else {
-    any knot in @knots { identical(knot.point, point) }
-  }
+  if point.value == -infinity { not @support.contains(point.x) } else { has_point(@knots, point) }
+}
+
+spec fn has_point(knots: [Knot], point: Point) -> Bool {
+  any knot in knots { identical(knot.point, point) }
 }
 
 pub spec fn Curve.has_knot_at(self, x: F64) -> Bool {
@@ -45,6 +50,26 @@ pub spec fn Curve.has_knot_at(self, x: F64) -> Bool {
 // Whether any place in this gap is a new one, where the density may be above zero.
 pub spec fn Curve.is_unexplored(self, gap: Bounds) -> Bool {
   @support.covers(gap) and every knot in @knots { not gap.contains(knot.point.x) }
+}
+
+// Whether some three knots bend upward, however far apart they are.
+pub spec fn Curve.is_bent(self) -> Bool {
+  opaque
+
+  any left in @knots {
+    any middle in @knots {
+      any right in @knots { @rounding.shows_bend(left.point, middle.point, right.point) }
+    }
+  }
+}
+
+// Whether this is a bend by the curve's rounding, from one of its knots to another.
+pub spec fn Curve.confirms(self, bend: Bend) -> Bool {
+  opaque
+
+  @rounding.shows_bend(bend.left, bend.middle, bend.right)
+    and has_point(@knots, bend.left)
+    and has_point(@knots, bend.right)
 }
 
 // Returns the value at x, if it's one of the knots.
@@ -69,6 +94,12 @@ pub fn Curve.add(edit self, point: Point) -> Bend? {
   proved require @bounds.contains(point.x) and not @has_knot_at(point.x)
   proved require point.value == -infinity or @support.contains(point.x)
   claim identical(@bounds, old @bounds)
+  claim identical(@rounding, old @rounding)
+
+  // No bend is missed, and one that's reported is shown by points that were really added.
+  claim if result is none and not (old self).is_bent() { not @is_bent() }
+  claim if result is some(bend) { @confirms(bend) }
+  claim if result is some(bend) { @knows(bend.middle) or identical(bend.middle, point) }
 
   // The point is kept, nothing is forgotten, and nothing is made up.
   claim if result is none { @knows(point) }
@@ -109,33 +140,66 @@ fn Curve.add_zero(edit self, point: Point) -> Bend? {
 
 fn Curve.add_knot(edit self, point: Point) -> Bend? {
   proved require @support.contains(point.x) and not @has_knot_at(point.x)
+  proved require point.value != -infinity
 
   rounding = @rounding
+  place = @knots_before(point.x)
+  spec earlier = @knots
   var added = Knot { point }
-  for edit knot in @knots {
+  for at, edit knot in @knots {
+    invariant added.is_limited_by(earlier[..at], rounding)
+    invariant @knots.size == earlier.size and identical(added.point, point)
+    invariant every i in at..earlier.size { identical(@knots[i], earlier[i]) }
+    invariant every i in 0..at { identical(@knots[i], earlier[i].limited_by(point, rounding)) }
+
     if knot.point.x < point.x {
-      added.rise_right = min(added.rise_right, rounding.rise(knot.point, point))
-      knot.rise_left = min(knot.rise_left, rounding.rise(point, knot.point))
+      added.rise_right = added.rise_right.min_ignoring_nan(rounding.rise(knot.point, point))
+      knot.rise_left = knot.rise_left.min_ignoring_nan(rounding.rise(point, knot.point))
     } else {
-      added.rise_left = min(added.rise_left, rounding.rise(knot.point, point))
-      knot.rise_right = min(knot.rise_right, rounding.rise(point, knot.point))
+      added.rise_left = added.rise_left.min_ignoring_nan(rounding.rise(knot.point, point))
+      knot.rise_right = knot.rise_right.min_ignoring_nan(rounding.rise(point, knot.point))
     }
   }
 
-  @knots.insert(@knots_before(point.x), added)
+  @knots.insert(place, added)
+  prove every i in 0..earlier.size {
+    identical(@knots[if i < place { i } else { i + 1 }].point, earlier[i].point)
+  }
+
+  prove identical(@knots[place].point, point)
+  prove is_extended(earlier, point, @knots)
+  prove every knot in earlier {
+    knot.limited_by(point, rounding).is_limited_by(@knots, rounding)
+  } by {
+    stays_limited(knot, earlier, point, @knots, rounding)
+  }
+
+  proof stays_limited(added, earlier, point, @knots, rounding)
+  prove added.is_limited_by(@knots, rounding)
   @find_bend()
 }
 
 // Finds a knot that the curve has to leave on a steeper climb than it can have arrived on. That
 // covers every three knots, so it catches a bend that's too gradual for neighbors to show.
 fn Curve.find_bend(self) -> Bend? {
+  claim if result is none { not @is_bent() }
+  claim if result is some(bend) { @confirms(bend) and has_point(@knots, bend.middle) }
+
   at = try @knots.find_where(knot => knot.rise_right < -knot.rise_left)
   middle = @knots[at].point
+  prove any knot in @knots[..at] { @rounding.rise(knot.point, middle) == @knots[at].rise_right }
+  prove any knot in @knots[at + 1..] { @rounding.rise(knot.point, middle) == @knots[at].rise_left }
   Bend { left: @witness(@knots[..at], middle), middle, right: @witness(@knots[at + 1..], middle) }
 }
 
 // Returns the point on one side of `middle` that limits its rise on the other.
 fn Curve.witness(self, side: [Knot], middle: Point) -> Point {
+  claim has_point(side, result)
+  claim every knot in side {
+    rise = @rounding.rise(knot.point, middle)
+    rise.is_nan() or @rounding.rise(result, middle) <= rise
+  }
+
   knot = side.min_by(each => @rounding.rise(each.point, middle))
     else panic("a knot's rise is only limited by another knot")
   knot.point

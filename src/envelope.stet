@@ -23,6 +23,9 @@ pub type Envelope {
   // The envelopes are never out of date. After a bend, they stay as they were before it.
   claim if @problem is none { identical(@hull, Hull.of(@curve)) }
   claim if @problem is some(kept) { is_final(kept) }
+  // It has stopped if any three of its points bend upward, and a bend that it keeps is a real one.
+  claim if @problem is none { not @curve.is_bent() }
+  claim if @problem is some(:bends_upward(bend)) { @curve.confirms(bend) }
   // After the start, only a proposal that wasn't squeezed can cost an evaluation.
   claim @figures.spare_evaluations() >= 0
 

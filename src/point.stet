@@ -22,6 +22,13 @@ internal fn Rounding.allowance(self, value: F64) -> F64 {
 internal fn Rounding.top(self, point: Point) -> F64 { point.value + @allowance(point.value) }
 internal fn Rounding.bottom(self, point: Point) -> F64 { point.value - @allowance(point.value) }
 
+// Whether the curve has to leave the middle point on a steeper climb than it can have arrived on,
+// or the density is zero there. The outer points have finite values.
+internal spec fn Rounding.shows_bend(self, left: Point, middle: Point, right: Point) -> Bool {
+  left.x < middle.x < right.x
+    and (middle.value == -F64.infinity() or @rise(left, middle) < -@rise(right, middle))
+}
+
 // The fastest that a curve which bends only downward can climb, once it has passed `from` and then
 // `to`. It's negative if the curve has to fall.
 internal fn Rounding.rise(self, from: Point, to: Point) -> F64 {

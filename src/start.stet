@@ -33,6 +33,8 @@ const coarsest_allowance = 0.25
 pub fn find<E>(log_density: fn(F64) -> F64 fails E, bounds: Bounds, options: Options) -> Start
     fails Problem | E {
   claim if succeeds { identical(result.curve.bounds, bounds) }
+  claim if succeeds { identical(result.curve.rounding, options.rounding) }
+  claim if succeeds { not result.curve.is_bent() }
   claim if succeeds { result.evaluations == evaluate.calls.size }
   claim every evaluate returned point { fails or result.curve.knows(point) }
   claim every Curve.add returned found {
@@ -51,6 +53,7 @@ pub fn find<E>(log_density: fn(F64) -> F64 fails E, bounds: Bounds, options: Opt
   var curve = first_curve(first, bounds, options.rounding)
   for evaluations in first.zeros.size + 1..=limit {
     invariant every Curve.add returned found { found is none }
+    invariant not curve.is_bent()
     invariant evaluate.calls.size == evaluations
     invariant every evaluate returned seen { curve.knows(seen) }
 
@@ -70,7 +73,8 @@ pub fn find<E>(log_density: fn(F64) -> F64 fails E, bounds: Bounds, options: Opt
 
 fn first_curve(first: Foothold, bounds: Bounds, rounding: Rounding) -> Curve {
   proved require first.is_within(bounds)
-  claim identical(result.bounds, bounds)
+  claim identical(result.bounds, bounds) and identical(result.rounding, rounding)
+  claim result.knots.size == 1
   claim result.knows(first.found) and every zero in first.zeros { result.knows(zero) }
 
   // With one knot, there can't be a bend.
