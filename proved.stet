@@ -1,17 +1,20 @@
 // This file is only here for its proofs. A claim can't see the calls of a closure, so these laws
-// give the package a density and random numbers that come from ports, and may be anything.
+// give the package a density and random numbers that come from ports, and may be anything or
+// fail.
 
 import ./ars { Bounds, Envelope, Options, Point, Sample }
 import ./src/curve { Curve }
 import ./src/density
 import ./src/hull { Hull }
 
+pub data Unavailable {}
+
 pub port Density {
-  log_at(x: F64) -> F64
+  log_at(x: F64) -> F64 fails Unavailable
 }
 
 pub port Uniform {
-  next() -> F64
+  next() -> F64 fails Unavailable
 }
 
 pub fn sample(count: Size, bounds: Bounds, options: Options) -> Sample {
