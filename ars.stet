@@ -46,6 +46,13 @@ pub fn sample<E>(
     every x in result.draws { range.low < x < range.high }
   }
 
+  // The draws are passed on just as they were made, with the envelope that made them.
+  claim if succeeds {
+    any Envelope.draw(learned_then, _, _, _) returned made {
+      identical(result.draws, made) and identical(result.envelope, learned_then)
+    }
+  }
+
   // There's one search for starting points, and it gets the caller's own bounds and options.
   claim start.find.calls.size == 1
   claim before start.find(_, searched, used) {

@@ -61,6 +61,21 @@ test "a reused envelope carries on where it left off, and gets cheaper" {
   expect cost < 60 and first.envelope.figures.evaluations - cost < cost / 2
 }
 
+test "the same numbers give the same draws, in order, however they're split among calls" (
+  seed: u32,
+  counts: List<u8>,
+) {
+  var rng = random.new(seed), again = random.new(seed), draws = List<F64>()
+  var learned = Envelope.new(bell, Bounds {})
+  for count in counts.first_items(8) {
+    draws += learned.draw(count, bell, () => rng.float())
+    draws.push(learned.draw_one(bell, () => rng.float()))
+  }
+
+  whole = sample(draws.size, bell, Bounds {}, () => again.float())
+  expect whole.draws == draws and whole.envelope.figures == learned.figures
+}
+
 // The starting points miss the second bump.
 fn two_bumps(x: F64) -> F64 { (bell(x).exp() + bell((x - 4.0) * 2.0).exp()).ln() }
 

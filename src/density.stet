@@ -16,3 +16,8 @@ pub fn evaluate<E>(log_density: fn(F64) -> F64 fails E, x: F64) -> Point fails P
   // Some code uses the lowest float for the log of zero, and no rounding can be taken off that.
   if point.value == -F64.max_value() { Point { x, value: -infinity } } else { point }
 }
+
+// Whether one of the evaluations so far gave this point.
+pub spec fn was_evaluated(point: Point) -> Bool {
+  any call in evaluate.calls { identical(call.result, some(point)) }
+}

@@ -2,7 +2,7 @@
 
 import ./bounds { Bounds }
 import ./curve { Curve }
-import ./density { evaluate, is_within_reach }
+import ./density { evaluate, is_within_reach, was_evaluated }
 import ./figures { Figures }
 import ./hull { Hull, Proposal }
 import ./point { Point }
@@ -42,6 +42,8 @@ pub fn Envelope.new<E>(
   claim if succeeds { identical(result.bounds, bounds) and result.problem is none }
   claim if succeeds { result.figures.proposals == 0 }
   claim every evaluate returned point { fails or result.knows(point) }
+  claim before Curve.new(_, _, point) { was_evaluated(point) }
+  claim before Curve.add(_, point) { was_evaluated(point) }
   claim every Curve.add returned found {
     if found is some(bend) {
       fails Problem(reported) and identical(reported, :bends_upward(bend))
@@ -64,6 +66,8 @@ pub fn Envelope.draw<E>(
     result.size == count and @figures.accepted == old @figures.accepted + count
   }
 
+  // The draws are those of `draw_one`, just as they were made.
+  claim if succeeds { are_the_draws_made(result) }
   claim if succeeds {
     every x in result { @bounds.low < x < @bounds.high }
   }
@@ -84,6 +88,7 @@ pub fn Envelope.draw<E>(
   for _ in 0..count {
     invariant has_learned(self, old self)
     invariant every Curve.add returned found { found is none }
+    invariant are_the_draws_made(draws)
 
     draws.push(@draw_one(log_density, uniform))
   }
@@ -102,6 +107,7 @@ pub fn Envelope.draw_one<E>(
   claim evaluate.calls.size == @figures.evaluations - old @figures.evaluations
 
   claim has_learned(self, old self)
+  claim before Curve.add(_, point) { was_evaluated(point) }
 
   // Each proposal comes from the latest upper envelope, and the first that's accepted is the draw.
   claim before Envelope.decide(learned, proposal, _, _) {
@@ -160,6 +166,11 @@ spec fn is_final(problem: Problem) -> Bool {
 
 // Whether the envelopes rest on this evaluated point.
 pub spec fn Envelope.knows(self, point: Point) -> Bool { @curve.knows(point) }
+
+spec fn are_the_draws_made(draws: [F64]) -> Bool {
+  calls = Envelope.draw_one.calls
+  calls.size == draws.size and every at, x in draws { identical(calls[at].result, some(x)) }
+}
 
 // Whether an envelope knows all that it did before, and all the evaluations since, unless one of
 // them stopped it.

@@ -25,7 +25,7 @@ pub fn find<E>(
   limit: Int,
 ) -> Foothold fails Problem | E {
   claim if succeeds { result.is_within(bounds) }
-  claim if succeeds { evaluate.calls.size == result.zeros.size + 1 }
+  claim if succeeds { are_the_evaluations(result.zeros + [result.found]) }
   claim every evaluate returned point {
     fails or identical(point, result.found) or any zero in result.zeros { identical(zero, point) }
   }
@@ -33,7 +33,7 @@ pub fn find<E>(
   var zeros = List<Point>()
   for turn in 1..=limit {
     invariant every zero in zeros { bounds.contains(zero.x) and zero.value == -infinity }
-    invariant evaluate.calls.size == zeros.size
+    invariant are_the_evaluations(zeros)
     invariant every evaluate returned seen {
       any zero in zeros { identical(zero, seen) }
     }
@@ -50,6 +50,12 @@ pub fn find<E>(
   }
 
   fail Problem.no_density(zeros.size)
+}
+
+// Whether these are the points of all the evaluations so far, in order.
+spec fn are_the_evaluations(points: [Point]) -> Bool {
+  evaluate.calls.size == points.size
+    and every at, point in points { identical(evaluate.calls[at].result, some(point)) }
 }
 
 // Spreads the shares from 0 to 1 over one side. Shares of 1/2, 3/4, 7/8 and 15/16 are 1, 7, 127 and

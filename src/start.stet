@@ -36,6 +36,10 @@ pub fn find<E>(log_density: fn(F64) -> F64 fails E, bounds: Bounds, options: Opt
   claim if succeeds { identical(result.curve.rounding, options.rounding) }
   claim if succeeds { not result.curve.is_bent() }
   claim if succeeds { result.evaluations == evaluate.calls.size }
+  claim if fails Problem(:bends_upward(bend)) {
+    last Curve.add returned found and identical(found, some(bend))
+  }
+
   claim every evaluate returned point { fails or result.curve.knows(point) }
   claim every Curve.add returned found {
     if found is some(bend) {
