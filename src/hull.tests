@@ -1,7 +1,12 @@
 import ./point { Point, Rounding }
 
-fn hull_at(xs: [F64], log_density: fn(F64) -> F64, bounds: Bounds = Bounds {}) -> Hull {
-  var curve = Curve.new(bounds, Rounding {}, Point { x: xs[0], value: log_density(xs[0]) })
+fn hull_at(
+  xs: [F64],
+  log_density: fn(F64) -> F64,
+  bounds: Bounds = Bounds {},
+  rounding: Rounding = Rounding {},
+) -> Hull {
+  var curve = Curve.new(bounds, rounding, Point { x: xs[0], value: log_density(xs[0]) })
   for x in xs[1..] {
     if curve.known_value(x) is none { expect curve.add(Point { x, value: log_density(x) }) is none }
   }
@@ -85,4 +90,92 @@ test "the envelopes enclose the curve, and each point tightens them" (
 
     before = hull
   }
+}
+
+// The area under the upper envelope, as a share of the whole, by Simpson's rule.
+fn plain_share(hull: Hull, low: F64, high: F64) -> F64 {
+  step = (high - low) / 200.0
+  var sum = 0.0
+  for i in 0..=200 {
+    weight = if i == 0 or i == 200 { 1.0 } else if i % 2 == 1 { 4.0 } else { 2.0 }
+
+    // The envelope jumps at a knot, so the ends are read from just inside.
+    x = (low + F64(i) * step).clamp(low + step * 1e-7, high - step * 1e-7)
+    sum += weight * (hull.upper(x) - hull.log_upper_area).exp()
+  }
+
+  sum * step / 3.0
+}
+
+// A test of many draws would need about 1e14 of them to see what this does.
+test "each random number gives the place that has that share of the upper area" (
+  drawn: List<i8>,
+  far: u8,
+) {
+  xs: List<F64> = [-1.0, 0.05, 1.0] + drawn.first_items(6).map(place => F64(place) / 100.0)
+  hull = hull_at(xs, bell, Bounds { low: -3.0, high: 2.0 })
+  how_far = (F64(far) + 0.5) / 256.0
+
+  var before = 0.0, edge = -3.0
+  for piece in hull.pieces {
+    Segment { low, high, line } = piece.upper
+    expect low == edge
+    edge = high
+
+    share = plain_share(hull, low, high)
+    for which_piece in [before + 1e-7, before + share - 1e-7] {
+      if share < 1e-6 { break }
+      Proposal { x, upper, lower } = hull.propose(which_piece, how_far)
+      expect low < x < high and upper == hull.upper(x) and lower == hull.lower(x)
+      part = if line.slope > 0.0 { plain_share(hull, x, high) } else { plain_share(hull, low, x) }
+      expect (part / share).is_near(how_far, 1e-7)
+    }
+
+    before += share
+  }
+
+  expect edge == 2.0 and before.is_near(1.0, 1e-7)
+}
+
+test "the envelopes enclose the true curve when its values are as far off as they may be" (
+  shape: Shape,
+  drawn: List<(i8, Bool)>,
+) {
+  xs: List<F64> = [0.05] + drawn.first_items(12).map(((place, _)) => F64(place) / 10.0)
+  raised =
+    drawn.filter_map(((place, is_raised)) => if is_raised { F64(place) / 10.0 } else { none })
+  hull = hull_at(xs, x => shape.at(x) + if raised.has(x) { 0.1 } else { -0.1 }, rounding: Rounding {
+    absolute: 0.1 + 1e-9,
+  })
+
+  for i in -390..=390 {
+    x = F64(i) / 30.0
+    expect hull.lower(x) <= shape.at(x) <= hull.upper(x)
+  }
+}
+
+test "a point whose value is rounded up doesn't tilt a tail upward" {
+  side = each(-1.0, 1.0)
+  rounding = Rounding { absolute: 0.1 }
+  before = hull_at([-1.0, 0.0, 1.0], x => -x.abs(), rounding: rounding)
+  after = hull_at(
+    [-1.0, 0.0, 1.0, side * 1.01],
+    x => if x.abs() > 1.0 { -0.9 } else { -x.abs() },
+    rounding: rounding,
+  )
+
+  expect after.upper(side * 1000.0) <= before.upper(side * 1000.0) + 0.2
+}
+
+test "the upper envelope doesn't spike where a cliff's line meets a gentle one" (step: u8) {
+  side = each(-1.0, 1.0)
+  (near, far) = (50.0 + F64(step) / 7.0, 90.0 + F64(step) / 3.0)
+  xs: List<F64> = [-2.0, -1.0, 0.1, 0.7, near, far]
+  hull = hull_at(xs.map(x => side * x), x => side * x - (side * x).exp())
+  expect hull.pieces.all(piece => piece.upper.peak() < 0.0)
+}
+
+test "a fall that's too steep for a float still leaves an envelope beyond it" {
+  hull = hull_at([-1.0, 0.0, 1e-10], x => if x > 0.0 { -1e305 } else { x })
+  expect hull.upper(2e-10) > -infinity
 }

@@ -39,3 +39,12 @@ test "nothing has no area" {
   expect segment(0.0, infinity, 1.0, 1.0).log_area() == -infinity
   expect log_sum([]) == -infinity and log_sum([-infinity]) == -infinity
 }
+
+test "a slope that's nearly level still counts" {
+  slope = each(1e-3, 1e-5, 1e-7, 1e-9, 1e-11) * each(-1.0, 1.0)
+  whole = segment(0.0, slope, -0.5, 0.5)
+
+  // By their series, the log of the area is slope^2 / 24, and the median is at slope / 8.
+  expect whole.log_area().is_near(slope * slope / 24.0, 1e-14)
+  expect whole.place(0.5).is_near(slope / 8.0, 1e-3 * slope.abs())
+}

@@ -125,3 +125,10 @@ test "a single peak with heavy tails is reported as bending upward" {
     () => { rng.float() },
   ) fails :bends_upward(_)
 }
+
+test "a straight line isn't taken for a bend, even with no allowance for rounding" (seed: u32) {
+  var rng = random.new(seed)
+  rate = 0.1 + rng.float()
+  options = Options { rounding: Rounding { absolute: 0.0, relative: 0.0 } }
+  expect ars.sample(2000, x => -rate * x, Bounds { low: 0.0 }, () => rng.float(), options) succeeds
+}
