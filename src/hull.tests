@@ -144,9 +144,15 @@ test "the envelopes enclose the true curve when its values are as far off as the
   xs: List<F64> = [0.05] + drawn.first_items(12).map(((place, _)) => F64(place) / 10.0)
   raised =
     drawn.filter_map(((place, is_raised)) => if is_raised { F64(place) / 10.0 } else { none })
-  hull = hull_at(xs, x => shape.at(x) + if raised.has(x) { 0.1 } else { -0.1 }, rounding: Rounding {
-    absolute: 0.1 + 1e-9,
-  })
+  (absolute, relative) = each((0.1, 0.0), (0.0, 0.0099))
+  hull = hull_at(
+    xs,
+    x => {
+      error = absolute + relative * shape.at(x).abs()
+      shape.at(x) + if raised.has(x) { error } else { -error }
+    },
+    rounding: Rounding { absolute: absolute + 1e-9, relative: relative / 0.99 },
+  )
 
   for i in -390..=390 {
     x = F64(i) / 30.0
@@ -169,7 +175,8 @@ test "a point whose value is rounded up doesn't tilt a tail upward" {
 
 test "the upper envelope doesn't spike where a cliff's line meets a gentle one" (step: u8) {
   side = each(-1.0, 1.0)
-  (near, far) = (50.0 + F64(step) / 7.0, 90.0 + F64(step) / 3.0)
+  near = 50.0 + F64(step) / 7.0
+  far = near + each(1.0, 40.0)
   xs: List<F64> = [-2.0, -1.0, 0.1, 0.7, near, far]
   hull = hull_at(xs.map(x => side * x), x => side * x - (side * x).exp())
   expect hull.pieces.all(piece => piece.upper.peak() < 0.0)

@@ -142,3 +142,45 @@ test "bad bounds and options are refused before any evaluation" {
   )
   expect find(_ => panic("evaluated"), Bounds {}, options) fails :invalid_option(_)
 }
+
+test "a guess on or outside the bounds stands for the nearer end" {
+  (guess, expected) = each((-50.0, 10.5), (10.0, 10.5), (20.0, 19.5), (99.0, 19.5))
+  var tried = List<F64>()
+  _ = find(
+    x => {
+      tried.push(x)
+      0.0
+    },
+    Bounds { low: 10.0, high: 20.0 },
+    Options { guess, scale: 0.5 },
+  )
+  expect tried[0] == expected
+}
+
+test "the density is never evaluated beyond half of the largest float" {
+  side = each(-1.0, 1.0)
+  guess = side * each(0.0, 1e307, 1e308)
+  expect find(x => {
+    expect x.abs() <= F64.max_value() / 2.0
+    side * x / 1e300
+  }, Bounds {}, Options { guess }) fails :too_wide
+}
+
+test "rounding at the peak is only too coarse when it's over a quarter" {
+  fine = Options { scale: 0.001, rounding: Rounding { absolute: 0.25, relative: 0.0 } }
+  expect find(x => bell(x, 0.0, 1.0), Bounds {}, fine) succeeds
+  coarse = Options { ..fine, rounding: Rounding { absolute: 0.26, relative: 0.0 } }
+  expect find(x => bell(x, 0.0, 1.0), Bounds {}, coarse) fails :too_coarse(_)
+}
+
+test "a bend stops the search at once, however late it comes" {
+  // The peak is so far off that the search would take many more steps.
+  spiked_call = each(3..20)
+  var calls = 0
+  expect find(x => {
+    calls += 1
+    if calls == spiked_call { 1e30 } else { bell(x, 1e12, 1.0) }
+  }, Bounds {}, Options {}) fails :bends_upward(_)
+
+  expect calls == spiked_call
+}
