@@ -7,6 +7,8 @@
 
 pub module
 
+must only panic explicitly
+
 import ./src/bounds
 import ./src/curve { Curve }
 import ./src/envelope

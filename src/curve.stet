@@ -194,6 +194,7 @@ fn Curve.find_bend(self) -> Bend? {
 
 // Returns the point on one side of `middle` that limits its rise on the other.
 fn Curve.witness(self, side: [Knot], middle: Point) -> Point {
+  proved require side.size >= 1
   claim has_point(side, result)
   claim every knot in side {
     rise = @rounding.rise(knot.point, middle)

@@ -52,7 +52,8 @@ pub fn Envelope.new<E>(
 
   found = start.find(log_density, bounds, options)
   hull = Hull.of(found.curve)
-  Envelope { bounds, figures: Figures.new(found.evaluations), curve: found.curve, hull }
+  evaluations = Size.of(found.evaluations) else panic("no search makes 2^56 evaluations")
+  Envelope { bounds, figures: Figures.new(evaluations), curve: found.curve, hull }
 }
 
 // Returns `count` independent draws. `uniform` has to return random numbers from 0 to 1.

@@ -34,11 +34,15 @@ internal fn Figures.count_proposal(edit self) {
 }
 
 internal fn Figures.count_acceptance(edit self) {
-  @rejected -= 1
+  proved require @rejected >= 1
+
+  @rejected = Size.of(@rejected - 1) else panic("the proposal has been counted")
   @accepted += 1
 }
 
 internal fn Figures.count_squeeze(edit self) {
+  proved require @rejected >= 1
+
   @count_acceptance()
   @squeezed += 1
 }

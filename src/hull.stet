@@ -132,6 +132,8 @@ fn ceilings(curve: Curve) -> (List<Line>, List<Line>) {
 // The line that the curve stays above between this knot and the next. It's measured from its higher
 // end, since an end at -1e30 would swamp the values that matter.
 fn chord(curve: Curve, at: Int) -> Line {
+  require 0 <= at < curve.knots.size - 1
+
   (left, right) = (curve.knots[at].point, curve.knots[at + 1].point)
   slope = (curve.rounding.bottom(right) - curve.rounding.bottom(left)) / (right.x - left.x)
   higher = if slope > 0.0 { right } else { left }
