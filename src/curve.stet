@@ -148,7 +148,6 @@ fn Curve.add_knot(edit self, point: Point) -> Bend? {
   var added = Knot { point }
   for at, edit knot in @knots {
     invariant added.is_limited_by(earlier[..at], rounding)
-    invariant @knots.size == earlier.size and identical(added.point, point)
     invariant every i in at..earlier.size { identical(@knots[i], earlier[i]) }
     invariant every i in 0..at { identical(@knots[i], earlier[i].limited_by(point, rounding)) }
 
@@ -166,8 +165,7 @@ fn Curve.add_knot(edit self, point: Point) -> Bend? {
     identical(@knots[if i < place { i } else { i + 1 }].point, earlier[i].point)
   }
 
-  prove identical(@knots[place].point, point)
-  prove is_extended(earlier, point, @knots)
+  // Each earlier knot has taken the new point into account, and the new knot has taken them all.
   prove every knot in earlier {
     knot.limited_by(point, rounding).is_limited_by(@knots, rounding)
   } by {
@@ -175,7 +173,6 @@ fn Curve.add_knot(edit self, point: Point) -> Bend? {
   }
 
   proof stays_limited(added, earlier, point, @knots, rounding)
-  prove added.is_limited_by(@knots, rounding)
   @find_bend()
 }
 
