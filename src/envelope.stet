@@ -141,6 +141,7 @@ pub fn Envelope.draw_one<E>(
     invariant evaluate.calls.size == @figures.evaluations - old @figures.evaluations
     invariant has_learned(self, old self)
     invariant every Curve.add returned found { found is none }
+    invariant @figures.accepted == old @figures.accepted
     invariant next_random.calls.size == 3 * Envelope.decide.calls.size
 
     which_piece = next_random(uniform)
@@ -192,6 +193,8 @@ fn Envelope.decide<E>(
   spec known = (old @curve).known_value(proposal.x)
 
   claim @figures.proposals == old @figures.proposals + 1
+  claim @figures.accepted == old @figures.accepted + if succeeds and result { 1 } else { 0 }
+  claim every Curve.add returned found { found is none or fails }
   claim if not is_possible { succeeds and not result }
 
   // The lower envelope accepts whatever is under it, and that costs no evaluation.
