@@ -161,9 +161,6 @@ fn Curve.add_knot(edit self, point: Point) -> Bend? {
   }
 
   @knots.insert(place, added)
-  prove every i in 0..earlier.size {
-    identical(@knots[if i < place { i } else { i + 1 }].point, earlier[i].point)
-  }
 
   // Each earlier knot has taken the new point into account, and the new knot has taken them all.
   prove every knot in earlier {

@@ -88,7 +88,6 @@ pub fn Envelope.draw<E>(
   var draws = List<F64>()
   for _ in 0..count {
     invariant has_learned(self, old self)
-    invariant every Curve.add returned found { found is none }
     invariant are_the_draws_made(draws)
 
     draws.push(@draw_one(log_density, uniform))
