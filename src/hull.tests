@@ -137,6 +137,27 @@ test "each random number gives the place that has that share of the upper area" 
   expect edge == 2.0 and before.is_near(1.0, 1e-7)
 }
 
+// Rounding that's harmless in the middle can be all there is in a tail, so each tail is judged by
+// its own size. The points reach hundreds of deviations out, as a search leaves them.
+test "a proposal is no further into either tail than its random number says" (drawn: List<i8>) {
+  offset = each(0.0, -3e7, 7e9, -1e11)
+  xs: List<F64> = [-1.0, 0.05, 1.0] + drawn.first_items(12).map(place => F64(place).powi(3) / 2e3)
+  hull = hull_at(xs, x => offset + bell(x))
+  for which_piece in [0.0, 1e-15, 1e-9, 1e-6, 0.3, 1.0 - 1e-6, 1.0 - 1e-9, 1.0 - 1e-15, 1.0] {
+    x = hull.propose(which_piece, 0.5).x
+    var leftward = 0.0, rightward = 0.0
+    for piece in hull.pieces {
+      share = (piece.upper.log_area() - hull.log_upper_area).exp()
+      if piece.upper.low <= x { leftward += share }
+      if x <= piece.upper.high { rightward += share }
+    }
+
+    // Floats near 1 are 1e-16 apart, so no number stands for a tail that's much thinner than that.
+    expect leftward > max(0.999 * which_piece - 2e-15, 1e-17)
+    expect rightward > max(0.999 * (1.0 - which_piece) - 2e-15, 1e-17)
+  }
+}
+
 test "the envelopes enclose the true curve when its values are as far off as they may be" (
   shape: Shape,
   drawn: List<(i8, Bool)>,

@@ -18,21 +18,38 @@ fn Peak.at(self, x: F64) -> F64 {
   @height - ((x - @x).abs() / @widths[side]).pow(@powers[side])
 }
 
-test "a lopsided peak of any size is sampled, between envelopes that enclose it" (seed: u32) {
-  var rng = random.new(seed)
-  digits = each(1.0, 8.0, 40.0)
+fn any_peak(edit rng: random.Rng, digits: F64) -> Peak {
   widths = [any_size(edit rng, digits).abs(), any_size(edit rng, digits).abs()]
   powers = [1.0 + F64(rng.below(3)).powi(5), 1.0 + F64(rng.below(3)).powi(5)]
   x = min(widths[0], widths[1]) * any_size(edit rng, 9.0)
-  peak = Peak { x, height: any_size(edit rng, 11.0), widths, powers }
-  low = if rng.chance(0.5) { -infinity } else { x + widths[1] * (rng.float() - 0.5) }
-  options = Options { guess: x }
+  Peak { x, height: any_size(edit rng, 11.0), widths, powers }
+}
+
+test "a lopsided peak of any size is sampled, between envelopes that enclose it" (seed: u32) {
+  var rng = random.new(seed)
+  peak = any_peak(edit rng, each(1.0, 8.0, 40.0))
+  low = if rng.chance(0.5) { -infinity } else { peak.x + peak.widths[1] * (rng.float() - 0.5) }
+  options = Options { guess: peak.x }
 
   found = ars.sample(100, place => peak.at(place), Bounds { low }, () => rng.float(), options)
   expect found.envelope.figures.rejected < 100
   for draw in found.draws {
     expect low < draw and peak.at(draw) > peak.height - 40.0
     expect found.envelope.lower(draw) <= peak.at(draw) <= found.envelope.upper(draw)
+  }
+}
+
+test "whichever part of the envelope is chosen, a draw is where the density has weight" (
+  seed: u32,
+) {
+  var rng = random.new(seed)
+  peak = any_peak(edit rng, each(1.0, 8.0))
+  options = Options { guess: peak.x + peak.widths[0] * any_size(edit rng, 3.0) }
+  start = Envelope.new(x => peak.at(x), Bounds {}, options)
+  for which_piece in [0.0, 1e-300, 1e-12, 1e-6, 1.0 - 1e-6, 1.0 - 1e-12, 1.0] {
+    var envelope = copy start, first_numbers: List<F64> = [0.1, 0.5, which_piece]
+    draw = envelope.draw_one(x => peak.at(x), () => first_numbers.pop() else rng.float())
+    expect peak.at(draw) > peak.height - 60.0
   }
 }
 
