@@ -17,6 +17,7 @@
 ## Other rules
 - The search for starting points uses no random numbers, and goes on until the lower envelope has a tenth of the upper one's area.
 - Each proposal takes exactly three random numbers, so the same numbers give the same draws however they're split among calls.
+- A random number of exactly 0 or 1 never chooses a tail that has less than about 1e-16 of the upper envelope's area.
 - A proposal counts as rejected if its evaluation fails or shows a bend, or if it rounds onto a bound. If a call fails partway, its earlier draws are dropped but still count as accepted.
 - A bend, an invalid value or `too_wide` stops an envelope for good, and is kept in its `problem`. After a bad random number, `stuck` or a failure of the caller's own, it can still be used. That includes a `Problem` from a density that itself draws.
 - Zero density beyond the outer points narrows the upper envelope and leaves the lower one as it was. Between two points it's a bend. The lowest float counts as zero density, like negative infinity.

@@ -226,29 +226,21 @@ test "a place where the density is zero is never drawn, even at a height of 0" {
   expect not is_accepted(start, _ => -F64.infinity(), [0.0, 0.5, 0.0])
 }
 
+// Makes a draw whose first proposal comes from these three numbers.
+fn draw_starting_with(numbers: [F64], log_density: fn(F64) -> F64, range: Bounds) -> F64 {
+  var left = numbers.reversed(), rng = random.new(1)
+  sample(1, log_density, range, () => left.pop() else rng.float()).draws[0]
+}
+
 // The search leaves pieces of the envelope all the way from the guess to the peak, and beyond it.
 test "a density with large values is never drawn far from its peak" {
   mean = each(1e9, 3e9, 1e10)
-  var learned = Envelope.new(x => mean * x.ln() - x, Bounds { low: 0.0 })
-  numbers = [0.999999, 0.5, 0.1]
-  x = propose_once(
-    edit learned,
-    place => mean * place.ln() - place,
-    numbers,
-  ) catch OutOfNumbers(_) {
-    return
-  }
-
-  expect (x - mean).abs() < 12.0 * mean.sqrt()
+  draw = draw_starting_with([0.999999, 0.5, 0.1], x => mean * x.ln() - x, Bounds { low: 0.0 })
+  expect (draw - mean).abs() < 12.0 * mean.sqrt()
 }
 
 test "a random number of 0 or 1 doesn't give a draw far from the peak" {
   mean = each(-30.0, 30.0)
-  var learned = Envelope.new(x => bell(x - mean), Bounds {})
-  numbers = [each(0.0, 1.0), 0.5, 0.5]
-  x = propose_once(edit learned, place => bell(place - mean), numbers) catch OutOfNumbers(_) {
-    return
-  }
-
-  expect (x - mean).abs() < 12.0
+  draw = draw_starting_with([each(0.0, 1.0), 0.5, 0.5], x => bell(x - mean), Bounds {})
+  expect (draw - mean).abs() < 12.0
 }

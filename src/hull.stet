@@ -26,6 +26,9 @@ pub type Hull {
 // Nothing holds the curve up beyond its outer knots.
 const no_floor = Line { x: 0.0, y: -infinity, slope: 0.0 }
 
+// The gap between 1 and the float below it.
+const least_share = F64.epsilon() / 2.0
+
 pub fn Hull.of(curve: Curve) -> Hull {
   claim every piece in result.pieces { curve.is_unexplored(piece.gap) }
 
@@ -35,18 +38,23 @@ pub fn Hull.of(curve: Curve) -> Hull {
   log_lower_area =
     log_sum(pieces.map(piece => Segment { ..piece.upper, line: piece.lower }.log_area()))
 
-  var shares_before = List<F64>(), share = 0.0
-  for log_area in log_areas[..pieces.size - 1] {
-    share += (log_area - log_upper_area).exp()
-    shares_before.push(share)
+  // A large log is rounded coarsely, so these areas don't quite add up to 1. They're divided by
+  // their own total, or the last piece would get what's missing, however little area it has.
+  var areas_before = List<F64>(), total = 0.0
+  for log_area in log_areas {
+    areas_before.push(total)
+    total += (log_area - log_upper_area).exp()
   }
 
+  shares_before = areas_before[1..].map(area => area / total)
   Hull { pieces, log_upper_area, log_lower_area, shares_before }
 }
 
 // Turns two uniform numbers into a draw from the upper envelope, whose area has to be finite.
 pub fn Hull.propose(self, which_piece: F64, how_far: F64) -> Proposal {
-  piece = @pieces[@shares_before.partition_point(share => share <= which_piece)]
+  // Exactly 0 or 1 would choose an outermost piece, which may be far beyond all of the area.
+  chosen = which_piece.clamp(least_share, 1.0 - least_share)
+  piece = @pieces[@shares_before.partition_point(share => share <= chosen)]
   x = piece.upper.place(how_far)
   Proposal { x, upper: piece.upper.line.at(x), lower: piece.lower.at(x) }
 }
