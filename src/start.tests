@@ -184,3 +184,9 @@ test "a bend stops the search at once, however late it comes" {
 
   expect calls == spiked_call
 }
+
+test "wide bounds don't hide a density that's beside the guess" {
+  options = Options { guess: 4.9 }
+  bounds = Bounds { low: 0.0, high: 1e4 }
+  expect find(x => if 5.0 < x < 6.0 { 0.0 } else { -infinity }, bounds, options) succeeds
+}
