@@ -16,6 +16,7 @@
 
 ## Other rules
 - The search for starting points uses no random numbers, and goes on until the lower envelope has a tenth of the upper one's area.
+- If the density is zero at the guess, the search tries places on both sides. They're spaced by `scale`, by the distance to a finite bound, or by each in turn if that bound is more than a scale away.
 - Each proposal takes exactly three random numbers, so the same numbers give the same draws however they're split among calls.
 - A random number of exactly 0 or 1 never chooses a tail that has less than about 1e-16 of the upper envelope's area.
 - A proposal counts as rejected if its evaluation fails or shows a bend, or if it rounds onto a bound. If a call fails partway, its earlier draws are dropped but still count as accepted.

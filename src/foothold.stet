@@ -39,7 +39,7 @@ pub fn find<E>(
     }
 
     bound = if turn % 2 == 0 { bounds.high } else { bounds.low }
-    x = toward(center, bound, scattered(turn / 2), scale)
+    x = place(center, bound, scale, turn / 2)
     if not bounds.contains(x) or not is_within_reach(x) or zeros.any(zero => zero.x == x) {
       continue
     }
@@ -58,14 +58,33 @@ spec fn are_the_evaluations(points: [Point]) -> Bool {
     and every at, point in points { identical(evaluate.calls[at].result, some(point)) }
 }
 
-// Spreads the shares from 0 to 1 over one side. Shares of 1/2, 3/4, 7/8 and 15/16 are 1, 7, 127 and
-// 32,767 scales along an endless side. They close in on a bound just as fast, since a narrow
-// density often hugs one.
-fn toward(center: F64, bound: F64, share: F64, scale: F64) -> F64 {
-  if share == 0.0 { return center }
-  stretch = (share / (1.0 - share)).exp2()
-  if is_within_reach(bound) { return bound - (bound - center) / stretch }
-  center + (scale * (stretch - 1.0)).copysign(bound - center)
+// The place to try at this index on one side. Where the bound is more than a scale away, either
+// could be the better hint, so they take turns.
+fn place(center: F64, bound: F64, scale: F64, index: Int) -> F64 {
+  if index == 0 { return center }
+  if not is_within_reach(bound) { return by_scale(center, bound, scale, index) }
+  if (bound - center).abs() <= scale { return by_bound(center, bound, index) }
+  if index % 2 == 1 {
+    by_scale(center, bound, scale, index / 2 + 1)
+  } else {
+    by_bound(center, bound, index / 2)
+  }
+}
+
+fn by_scale(center: F64, bound: F64, scale: F64, index: Int) -> F64 {
+  center + (scale * (stretch(index) - 1.0)).copysign(bound - center)
+}
+
+// This closes in on a bound as fast as `by_scale` moves out, since a narrow density often hugs one.
+fn by_bound(center: F64, bound: F64, index: Int) -> F64 {
+  bound - (bound - center) / stretch(index)
+}
+
+// Spreads the indexes over all the factors from 1 up. Indexes 1, 3, 7 and 15 give 2, 8, 128 and
+// 32,768, and the others fill in between them.
+fn stretch(index: Int) -> F64 {
+  share = scattered(index)
+  (share / (1.0 - share)).exp2()
 }
 
 // The van der Corput sequence: 0, 1/2, 1/4, 3/4, 1/8, 5/8 and so on.
