@@ -30,9 +30,10 @@ pub fn find<E>(
     fails or identical(point, result.found) or any zero in result.zeros { identical(zero, point) }
   }
 
-  var zeros = List<Point>()
+  var zeros = List<Point>(), tried = Set<u64>()
   for turn in 1..=limit {
     invariant every zero in zeros { bounds.contains(zero.x) and zero.value == -infinity }
+    invariant every zero in zeros { tried.has(key(zero.x)) }
     invariant are_the_evaluations(zeros)
     invariant every evaluate returned seen {
       any zero in zeros { identical(zero, seen) }
@@ -40,13 +41,12 @@ pub fn find<E>(
 
     bound = if turn % 2 == 0 { bounds.high } else { bounds.low }
     x = place(center, bound, scale, turn / 2)
-    if not bounds.contains(x) or not is_within_reach(x) or zeros.any(zero => zero.x == x) {
-      continue
-    }
+    if not bounds.contains(x) or not is_within_reach(x) or tried.has(key(x)) { continue }
 
     point = evaluate(log_density, x)
     if point.value > -infinity { return Foothold { found: point, zeros } }
     zeros.push(point)
+    tried.add(key(x))
   }
 
   fail Problem.no_density(zeros.size)
@@ -56,6 +56,11 @@ pub fn find<E>(
 spec fn are_the_evaluations(points: [Point]) -> Bool {
   evaluate.calls.size == points.size
     and every at, point in points { identical(evaluate.calls[at].result, some(point)) }
+}
+
+// A float can't be a key itself. Its two zeros are one place.
+fn key(x: F64) -> u64 {
+  if x == 0.0 { 0 } else { x.bits() }
 }
 
 // The place to try at this index on one side. Where the bound is more than a scale away, either
