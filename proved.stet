@@ -29,8 +29,13 @@ pub fn sample(count: Size, bounds: Bounds, options: Options) -> Sample {
 pub fn start(bounds: Bounds, options: Options) -> Envelope {
   claim before Density.log_at(x) { bounds.low < x < bounds.high }
   claim before Density.log_at(_) { is_unbent() }
-  claim Density.log_at.calls.size <= max(options.max_start_evaluations, 0)
   claim terminates
+
+  // Each evaluation is a single call, and none is made once the limit has been reached.
+  claim before Density.log_at(_) {
+    Density.log_at.calls.size == density.evaluate.calls.size
+      and Density.log_at.calls.size < options.max_start_evaluations
+  }
 
   Envelope.new(x => Density.log_at(x), bounds, options)
 }
