@@ -4,6 +4,10 @@
 - The spec says both "single-peaked" and "a log density that bends only downward". The second is narrower, and the method needs it, so it's the one that's followed. A single-peaked curve with heavy tails, such as Student's t, is reported as bending upward.
 - The spec doesn't say how large "rounding" is. The caller can set it, and by default a value may be off by 1e-8 plus 1e-12 of its size.
 - The spec doesn't say what becomes of the draws that a call made before it found a bend. They came from envelopes that may have been wrong, so only the points are returned.
+- Should every evaluation be kept, even one that only tightens the envelopes within rounding? It is, as the spec says. So where the peak's rounding is large, time grows with the square of the draws. Dropping such points would cure that, but they could no longer show a bend.
+- Should a proposal outlive a failure of the density? It's dropped, so a caller who retries gets slightly biased draws. The envelope could keep it for the next call, but a density that always fails there would then block the envelope for good.
+- Should the search look for bends beyond the points that it needs? It doesn't, since evaluations are expensive, so a distant second peak can be missed for good. A few more evaluations would find some, though never all.
+- How narrow is too narrow? A peak is only refused once the floats run out, at a standard deviation of about a third of a float. Up to a float or two, its draws are weighted wrongly. Refusing those too would mean choosing a least width.
 
 ## Rules that must always hold
 1. My draws follow my density: the upper envelope is never below it, and the lower one is never above it.
