@@ -1,12 +1,7 @@
 # Notes
 
 ## Open questions about the spec
-- The spec says both "single-peaked" and "a log density that bends only downward". The second is narrower, and the method needs it, so it's the one that's followed. A single-peaked curve with heavy tails, such as Student's t, is reported as bending upward.
-- The spec doesn't say how large "rounding" is. The caller can set it, and by default a value may be off by 1e-8 plus 1e-12 of its size.
-- The spec doesn't say what becomes of the draws that a call made before it found a bend. They came from envelopes that may have been wrong, so only the points are returned.
-- Should every evaluation be kept, even one that only tightens the envelopes within rounding? It is, as the spec says. So where the peak's rounding is large, time grows with the square of the draws. Dropping such points would cure that, but they could no longer show a bend.
 - Should a proposal outlive a failure of the density? It's dropped, so a caller who retries gets slightly biased draws. The envelope could keep it for the next call, but a density that always fails there would then block the envelope for good.
-- Should the search look for bends beyond the points that it needs? It doesn't, since evaluations are expensive, so a distant second peak can be missed for good. A few more evaluations would find some, though never all.
 - How narrow is too narrow? A peak is only refused once the floats run out, at a standard deviation of about a third of a float. Up to a float or two, its draws are weighted wrongly. Refusing those too would mean choosing a least width.
 
 ## Rules that must always hold
@@ -14,12 +9,13 @@
 2. I get as many draws as I asked for, all strictly inside my bounds, and my density is never called outside them.
 3. A proposal that the lower envelope accepts costs me no evaluation.
 4. Accepted and rejected proposals add up to those made, even after a failure.
-5. If evaluated points bend upward beyond rounding, I get those points and no more draws. A curve that bends only downward is never accused of it.
-6. No evaluation is wasted: each one tightens the envelopes, and none loosens them by more than rounding.
+5. If evaluated points bend upward beyond rounding, I get those points and no more draws, not even those that the call had already made. A curve that bends only downward is never accused of it.
+6. No evaluation is wasted: each one is kept, even at a coarse peak, and tightens the envelopes, and none loosens them by more than rounding.
 7. Every call ends, with draws or with the reason that there are none.
 
 ## Other rules
-- The search for starting points uses no random numbers, and goes on until the lower envelope has a tenth of the upper one's area.
+- "Single-peaked" means that the log bends only downward. A single peak with heavy tails, such as Student's t, is reported as bending upward.
+- The search for starting points uses no random numbers, and goes on until the lower envelope has a tenth of the upper one's area. It spends nothing on looking for distant bends.
 - If the density is zero at the guess, the search tries places on both sides. They're spaced by `scale`, by the distance to a finite bound, or by each in turn if that bound is more than a scale away.
 - Each proposal takes exactly three random numbers, so the same numbers give the same draws however they're split among calls.
 - A random number of exactly 0 or 1 never chooses a tail that has less than about 1e-16 of the upper envelope's area.
