@@ -1,6 +1,6 @@
 // Drawing again after a failure.
 
-import ars { Bounds, Envelope, Point }
+import ars { Bounds, Envelope, Point, Problem }
 import random
 
 data TimedOut {}
@@ -93,4 +93,105 @@ test "a density that fails on every second call gives the same thousand draws" (
   expect counts(envelope) == counts(steady.envelope)
   expect draws == steady.draws and envelope.points() == steady.envelope.points()
   expect envelope.figures.evaluations == steady.envelope.figures.evaluations + calls / 2
+}
+
+// A density that expects to be asked again wherever it fails.
+data Density {
+  // Its coming calls fail wherever this is true.
+  outages: Deque<Bool>,
+  failed_at: F64? = none,
+  failures: Int = 0,
+}
+
+fn Density.at(edit self, x: F64) -> F64 {
+  if @failed_at.take() is some(place) { expect x == place }
+  if @outages.pop_front() == true {
+    @failed_at = x
+    @failures += 1
+    fail TimedOut {}
+  }
+
+  // The start doesn't find this edge, so some retries are answered with a zero.
+  if x < -1.5 { -F64.infinity() } else { bell(x) }
+}
+
+type Call = draw_one | draw(u8)
+
+fn Call.count(self) -> Int {
+  if self is :draw(count) { count } else { 1 }
+}
+
+fn Call.make<E>(
+  self,
+  edit envelope: Envelope,
+  log_density: fn(F64) -> F64 fails E,
+  uniform: fn() -> F64 fails E,
+) -> List<F64> fails Problem | E {
+  match self {
+    :draw_one => [envelope.draw_one(log_density, uniform)]
+    :draw(count) => envelope.draw(count, log_density, uniform)
+  }
+}
+
+test "however the density fails, any calls give the draws of one that never does" (
+  seed: u32,
+  calls: List<Call>,
+) {
+  var rng = random.new(seed)
+  rate = each(0.1, 0.5, 0.9)
+  var flaky = Density { outages: Deque.of(List.filled_by(100, _ => rng.chance(rate))) }
+  var working = Density { outages: Deque() }, again = copy rng, draws = List<F64>()
+  var envelope = Envelope.new(bell, Bounds {}), steady = copy envelope
+  for call in calls {
+    is_covered = draws.size + call.count() <= envelope.figures.accepted
+    made = call.make(
+      edit envelope,
+      x => if is_covered { panic("evaluated") } else { flaky.at(x) },
+      () => if is_covered { panic("proposed") } else { rng.float() },
+    ) catch TimedOut(_) {
+      continue
+    }
+
+    expect made.size == call.count()
+    draws += made
+  }
+
+  // This takes all that's kept, and settles any proposal that's waiting.
+  flaky.outages.clear()
+  rest = envelope.figures.accepted - draws.size + 1
+  draws += envelope.draw(rest, x => flaky.at(x), () => rng.float())
+
+  expect draws == steady.draw(draws.size, x => working.at(x), () => again.float())
+  expect envelope.points() == steady.points() and counts(envelope) == counts(steady)
+  expect envelope.figures.evaluations == steady.figures.evaluations + flaky.failures
+  expect rng.float() == again.float()
+}
+
+test "draws are also kept when the random numbers fail, are invalid or get stuck" (
+  seed: u32,
+  good_proposals: u8,
+) {
+  bad_number: F64? = each(none, 2.0, 1.0)
+  var rng = random.new(seed), again = random.new(seed), taken = 0
+  var envelope = Envelope.new(bell, Bounds {})
+  expect envelope.draw(1000, bell, () => {
+    taken += 1
+    if taken <= 3 * Int(good_proposals) { rng.float() } else { bad_number else fail TimedOut {} }
+  }) fails _
+
+  count = envelope.figures.accepted
+  expect envelope.draw(count, _ => panic("evaluated"), () => panic("proposed"))
+    == ars.sample(count, bell, Bounds {}, () => again.float()).draws
+}
+
+test "a failure of the density doesn't hide a run of rejections" {
+  // A height of 1 is never accepted. Only the 500th proposal needs an evaluation.
+  var numbers = Deque.of(List.filled(3 * 499, 1.0) + [0.5, 0.5, 1.0])
+  var envelope = Envelope.new(bell, Bounds {})
+  expect envelope.draw_one(
+    _ => fail TimedOut {},
+    () => numbers.pop_front() else panic("proposed"),
+  ) fails TimedOut {}
+  expect envelope.draw_one(bell, () => 1.0) fails :stuck(1000)
+  expect counts(envelope) == [1000, 0, 1000, 0]
 }
