@@ -1,7 +1,6 @@
 # Notes
 
 ## Open questions about the spec
-- Should a proposal outlive a failure of the density? It's dropped, so a caller who retries gets slightly biased draws. The envelope could keep it for the next call, but a density that always fails there would then block the envelope for good.
 - How narrow is too narrow? A peak is only refused once the floats run out, at a standard deviation of about a third of a float. Up to a float or two, its draws are weighted wrongly. Refusing those too would mean choosing a least width.
 
 ## Rules that must always hold
@@ -12,6 +11,7 @@
 5. If evaluated points bend upward beyond rounding, I get those points and no more draws, not even those that the call had already made. A curve that bends only downward is never accused of it.
 6. No evaluation is wasted: each one is kept, even at a coarse peak, and tightens the envelopes, and none loosens them by more than rounding.
 7. Every call ends, with draws or with the reason that there are none.
+8. However often my density fails, the draws that one envelope hands me, joined in order, are exactly those that the same random numbers give when it never fails.
 
 ## Other rules
 - "Single-peaked" means that the log bends only downward. A single peak with heavy tails, such as Student's t, is reported as bending upward.
@@ -19,7 +19,9 @@
 - If the density is zero at the guess, the search tries places on both sides. They're spaced by `scale`, by the distance to a finite bound, or by each in turn if that bound is more than a scale away.
 - Each proposal takes exactly three random numbers, so the same numbers give the same draws however they're split among calls.
 - A random number of exactly 0 or 1 never chooses a tail that has less than about 1e-16 of the upper envelope's area.
-- A proposal counts as rejected if its evaluation fails or shows a bend, or if it rounds onto a bound. If a call fails partway, its earlier draws are dropped but still count as accepted.
+- A proposal counts as rejected if its evaluation shows a bend, or if it rounds onto a bound.
+- The run of rejections that ends in `stuck` carries on across a failure of the density. After any other failure it starts again.
+- If `uniform` fails or gives a bad number, those already taken for that proposal are dropped.
 - A bend, an invalid value or `too_wide` stops an envelope for good, and is kept in its `problem`. After a bad random number, `stuck` or a failure of the caller's own, it can still be used. That includes a `Problem` from a density that itself draws.
 - Zero density beyond the outer points narrows the upper envelope and leaves the lower one as it was. Between two points it's a bend. The lowest float counts as zero density, like negative infinity.
 - A guess on or outside the bounds stands for the nearer end.

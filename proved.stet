@@ -55,12 +55,14 @@ pub fn draw_one(edit envelope: Envelope) -> F64 {
   claim before Uniform.next() { is_unbent() }
   claim terminates
 
-  // A proposal gets the latest three numbers, just as they came: two to place it, and its height.
+  // A new proposal gets the latest three numbers, as they came: two to place it, and its height.
   claim before Hull.propose(_, which_piece, how_far) {
     is_recent(which_piece, 3) and is_recent(how_far, 2)
   }
 
-  claim before Envelope.decide(_, _, height, _) { is_recent(height, 1) }
+  claim before Envelope.decide(_, trial, _) {
+    Hull.propose never called or is_recent(trial.height, 1)
+  }
 
   envelope.draw_one(x => Density.log_at(x), () => Uniform.next())
 }

@@ -7,6 +7,7 @@ import ./figures { Figures }
 import ./hull { Hull, Proposal }
 import ./point { Point }
 import ./problem { Problem }
+import ./queue { Queue }
 import ./start { Options }
 
 // What's been learned about one log density. It can't hold a closure, so each call has to be given
@@ -18,16 +19,31 @@ pub type Envelope {
   pub readonly problem: Problem? = none,
   curve: Curve,
   hull: Hull,
+  // Draws that have been accepted but not handed out.
+  kept: Queue = Queue.new(),
+  // The trial whose evaluation failed. Dropping it would favor the places that need none.
+  waiting: Trial? = none,
+  retries: ProofOnly<Tally> = proof_only(Tally { count: 0 }),
 }
   claim identical(@bounds, @curve.bounds)
   // The envelopes are never out of date. After a bend, they stay as they were before it.
   claim if @problem is none { identical(@hull, Hull.of(@curve)) }
-  claim if @problem is some(kept) { is_final(kept) }
+  claim if @problem is some(final) { is_final(final) }
   // It has stopped if any three of its points bend upward, and a bend that it keeps is a real one.
   claim if @problem is none { not @curve.is_bent() }
   claim if @problem is some(:bends_upward(bend)) { @curve.confirms(bend) }
-  // After the start, only a proposal that wasn't squeezed can cost an evaluation.
-  claim @figures.spare_evaluations() >= 0
+  // After the start, only a proposal that wasn't squeezed, or a retry, can cost an evaluation.
+  claim @figures.spare_evaluations() + @retries.count >= 0
+  claim every x in @kept.items() { @bounds.low < x < @bounds.high }
+  // A waiting proposal counts as rejected, and only the density can decide it.
+  claim if @problem is none and @waiting is some(trial) {
+    @figures.rejected >= 1 and needs_evaluation(trial, @curve)
+  }
+
+// A proposal, the height that it's judged by, and how many in a row were rejected before it.
+data Trial { proposal: Proposal, height: F64, run: Int } where 0 <= run < longest_run
+
+spec data Tally { count: Int }
 
 // About one proposal in ten is accepted at worst, so chance gives a run of this many rejections
 // less than once in 1e45 draws. A source that repeats one number could give an endless one.
@@ -41,6 +57,7 @@ pub fn Envelope.new<E>(
 ) -> Envelope fails Problem | E {
   claim if succeeds { identical(result.bounds, bounds) and result.problem is none }
   claim if succeeds { result.figures.proposals == 0 }
+  claim if succeeds { result.kept.size() == 0 and result.waiting is none }
   claim every evaluate returned point { fails or result.knows(point) }
   claim before Curve.new(_, _, point) { was_evaluated(point) }
   claim before Curve.add(_, point) { was_evaluated(point) }
@@ -57,6 +74,8 @@ pub fn Envelope.new<E>(
 }
 
 // Returns `count` independent draws. `uniform` has to return random numbers from 0 to 1.
+//
+// If the density fails, the next call carries on from there, so no draw is lost or changed.
 pub fn Envelope.draw<E>(
   edit self,
   count: Size,
@@ -64,17 +83,23 @@ pub fn Envelope.draw<E>(
   uniform: fn() -> F64 fails E,
 ) -> List<F64> fails Problem | E {
   claim if succeeds {
-    result.size == count and @figures.accepted == old @figures.accepted + count
+    result.size == count
+      and @figures.accepted == old @figures.accepted + max(count - old @kept.size(), 0)
   }
 
-  // The draws are those of `draw_one`, just as they were made.
-  claim if succeeds { are_the_draws_made(result) }
+  // Each draw is handed out or kept, once and in order, just as it was made.
+  claim if succeeds { are_the_draws(result + @kept.items(), old self) }
+  claim if fails { are_the_draws(@kept.items(), old self) }
+  claim if old @problem is none and count <= old @kept.size() {
+    succeeds and identical(self, Envelope { ..old self, kept: @kept })
+  }
+
   claim if succeeds {
     every x in result { @bounds.low < x < @bounds.high }
   }
 
   claim identical(@bounds, old @bounds)
-  claim if @problem is some(kept) { fails Problem(reported) and identical(reported, kept) }
+  claim if @problem is some(final) { fails Problem(reported) and identical(reported, final) }
   claim if old @problem is not none { identical(self, old self) }
   claim evaluate.calls.size == @figures.evaluations - old @figures.evaluations
   claim has_learned(self, old self)
@@ -85,15 +110,15 @@ pub fn Envelope.draw<E>(
   claim if fails Problem(reported) and is_final(reported) { identical(@problem, some(reported)) }
 
   if @problem is some(problem) { fail problem }
-  var draws = List<F64>()
-  for _ in 0..count {
+  for _ in @kept.size()..count {
     invariant has_learned(self, old self)
-    invariant are_the_draws_made(draws)
+    invariant are_the_draws(@kept.items(), old self)
 
-    draws.push(@draw_one(log_density, uniform))
+    x = @draw_new(log_density, uniform)
+    @kept.push(x)
   }
 
-  draws
+  @kept.take_oldest(count)
 }
 
 pub fn Envelope.draw_one<E>(
@@ -102,52 +127,98 @@ pub fn Envelope.draw_one<E>(
   uniform: fn() -> F64 fails E,
 ) -> F64 fails Problem | E {
   claim if succeeds { @bounds.low < result < @bounds.high }
-  claim @figures.accepted == old @figures.accepted + if succeeds { 1 } else { 0 }
+  claim if succeeds { are_the_draws([result] + @kept.items(), old self) }
+  claim if fails { are_the_draws(@kept.items(), old self) }
+  claim if old @problem is none and old @kept.size() >= 1 {
+    succeeds and identical(self, Envelope { ..old self, kept: @kept })
+  }
+
+  claim @figures.accepted
+    == old @figures.accepted + if succeeds and old @kept.size() == 0 { 1 } else { 0 }
   claim identical(@bounds, old @bounds)
+  claim evaluate.calls.size == @figures.evaluations - old @figures.evaluations
+  claim has_learned(self, old self)
+  claim every Curve.add returned found {
+    if found is some(bend) { fails and identical(@problem, some(:bends_upward(bend))) }
+  }
+
+  claim if @problem is some(final) { fails Problem(reported) and identical(reported, final) }
+  claim if old @problem is not none { identical(self, old self) }
+  claim if fails Problem(reported) and is_final(reported) { identical(@problem, some(reported)) }
+
+  if @problem is some(problem) { fail problem }
+  if @kept.size() >= 1 { @kept.take_oldest(1)[0] } else { @draw_new(log_density, uniform) }
+}
+
+// Tries proposals until one is accepted, starting with any that's waiting.
+fn Envelope.draw_new<E>(
+  edit self,
+  log_density: fn(F64) -> F64 fails E,
+  uniform: fn() -> F64 fails E,
+) -> F64 fails Problem | E {
+  proved require @problem is none
+  claim if succeeds { @bounds.low < result < @bounds.high }
+  claim @figures.accepted == old @figures.accepted + if succeeds { 1 } else { 0 }
+  claim identical(@bounds, old @bounds) and identical(@kept, old @kept)
   claim evaluate.calls.size == @figures.evaluations - old @figures.evaluations
 
   claim has_learned(self, old self)
   claim before Curve.add(_, point) { was_evaluated(point) }
 
   // Each proposal comes from the latest upper envelope, and the first that's accepted is the draw.
-  claim before Envelope.decide(learned, proposal, _, _) {
-    last Hull.propose(learned.hull, _, _) returned made and identical(made, proposal)
+  claim before Envelope.decide(learned, trial, _) {
+    learned.waiting is not none
+      or (last Hull.propose(learned.hull, _, _) returned made and identical(made, trial.proposal))
   }
 
   claim succeeds == (Envelope.decide returned true)
   claim if succeeds {
-    last Envelope.decide(_, proposal, _, _) returned true and identical(result, proposal.x)
+    last Envelope.decide(_, trial, _) returned true and identical(result, trial.proposal.x)
   }
 
   claim before Hull.propose(_, _, _) { not Envelope.decide returned true }
 
-  // No random number serves two proposals.
-  claim before Envelope.decide(_, _, _, _) {
-    next_random.calls.size == 3 * (Envelope.decide.calls.size + 1)
+  // A waiting trial comes first, and takes no random numbers. No number serves two proposals.
+  claim before Envelope.decide(learned, _, _) {
+    identical(learned.waiting, if Envelope.decide called { none } else { (old self).waiting })
   }
+
+  claim before Envelope.decide(_, _, _) {
+    next_random.calls.size == 3 * (Envelope.decide.calls.size + 1 - (old self).waiting_count())
+  }
+
+  claim @retries.count == old @retries.count + (old self).waiting_count()
 
   // A bend stops this call and every later one, and its points are what they fail with.
   claim every Curve.add returned found {
     if found is some(bend) { fails and identical(@problem, some(:bends_upward(bend))) }
   }
 
-  claim if @problem is some(kept) { fails Problem(reported) and identical(reported, kept) }
-  claim if old @problem is not none { identical(self, old self) }
+  claim if @problem is some(final) { fails Problem(reported) and identical(reported, final) }
   claim if fails Problem(reported) and is_final(reported) { identical(@problem, some(reported)) }
 
-  if @problem is some(problem) { fail problem }
-  for _ in 0..longest_run {
+  for run in (@waiting?.run else 0)..longest_run {
     invariant evaluate.calls.size == @figures.evaluations - old @figures.evaluations
     invariant has_learned(self, old self)
     invariant every Curve.add returned found { found is none }
-    invariant @figures.accepted == old @figures.accepted
-    invariant next_random.calls.size == 3 * Envelope.decide.calls.size
+    invariant @figures.accepted == old @figures.accepted and @problem is none
+    invariant Envelope.decide.calls.size == run - ((old self).waiting?.run else 0)
+    invariant if Envelope.decide called {
+      @waiting is none
+        and @retries.count == old @retries.count + (old self).waiting_count()
+        and next_random.calls.size == 3 * (Envelope.decide.calls.size - (old self).waiting_count())
+    } else {
+      identical(self, old self) and next_random.calls.size == 0 and Hull.propose never called
+    }
 
-    which_piece = next_random(uniform)
-    how_far = next_random(uniform)
-    height = next_random(uniform)
-    proposal = @hull.propose(which_piece, how_far)
-    if @decide(proposal, height, log_density) { return proposal.x }
+    trial = @waiting else {
+      which_piece = next_random(uniform)
+      how_far = next_random(uniform)
+      height = next_random(uniform)
+      Trial { proposal: @hull.propose(which_piece, how_far), height, run }
+    }
+
+    if @decide(trial, log_density) { return trial.proposal.x }
   }
 
   fail Problem.stuck(longest_run)
@@ -168,9 +239,24 @@ spec fn is_final(problem: Problem) -> Bool {
 // Whether the envelopes rest on this evaluated point.
 pub spec fn Envelope.knows(self, point: Point) -> Bool { @curve.knows(point) }
 
-spec fn are_the_draws_made(draws: [F64]) -> Bool {
-  calls = Envelope.draw_one.calls
-  calls.size == draws.size and every at, x in draws { identical(calls[at].result, some(x)) }
+// Whether these are the draws that an envelope had kept, and then all that it has made since.
+spec fn are_the_draws(draws: [F64], earlier: Envelope) -> Bool {
+  kept = earlier.kept.items()
+  calls = Envelope.draw_new.calls
+  made = if Envelope.draw_new failed { calls.size - 1 } else { calls.size }
+  draws.size == kept.size + made and every at, x in draws {
+    identical(some(x), if at < kept.size { some(kept[at]) } else { calls[at - kept.size].result })
+  }
+}
+
+spec fn Envelope.waiting_count(self) -> Int {
+  if @waiting is none { 0 } else { 1 }
+}
+
+spec fn needs_evaluation(trial: Trial, curve: Curve) -> Bool {
+  curve.support.contains(trial.proposal.x)
+    and not reaches(trial.proposal.lower, trial)
+    and not curve.has_knot_at(trial.proposal.x)
 }
 
 // Whether an envelope knows all that it did before, and all the evaluations since, unless one of
@@ -180,20 +266,21 @@ spec fn has_learned(now: Envelope, earlier: Envelope) -> Bool {
     and every evaluate returned point { now.knows(point) or now.problem is not none }
 }
 
-// Counts a proposal, and returns whether it's accepted.
-fn Envelope.decide<E>(
-  edit self,
-  proposal: Proposal,
-  height: F64,
-  log_density: fn(F64) -> F64 fails E,
-) -> Bool fails Problem | E {
-  spec is_possible = old @curve.support.contains(proposal.x)
-  spec is_squeezed = is_possible and reaches(proposal.lower, proposal, height)
-  spec known = (old @curve).known_value(proposal.x)
+// Counts a proposal unless it's the one that was waiting, and returns whether it's accepted.
+fn Envelope.decide<E>(edit self, trial: Trial, log_density: fn(F64) -> F64 fails E) -> Bool
+    fails Problem | E {
+  proved require @problem is none and (@waiting is none or identical(@waiting, some(trial)))
 
-  claim @figures.proposals == old @figures.proposals + 1
+  spec is_possible = old @curve.support.contains(trial.proposal.x)
+  spec is_squeezed = is_possible and reaches(trial.proposal.lower, trial)
+  spec known = (old @curve).known_value(trial.proposal.x)
+
+  claim @figures.proposals == old @figures.proposals + 1 - (old self).waiting_count()
+  claim @retries.count == old @retries.count + (old self).waiting_count()
   claim @figures.accepted == old @figures.accepted + if succeeds and result { 1 } else { 0 }
   claim every Curve.add returned found { found is none or fails }
+  claim if @problem is some(final) { fails Problem(reported) and identical(reported, final) }
+  claim if fails Problem(reported) { identical(@problem, some(reported)) }
   claim if not is_possible { succeeds and not result }
 
   // The lower envelope accepts whatever is under it, and that costs no evaluation.
@@ -202,64 +289,77 @@ fn Envelope.decide<E>(
 
   // Anything else is accepted exactly when it's under the density, whether that's known or new.
   claim if is_possible and not is_squeezed and known is some(value) {
-    succeeds and result == reaches(value, proposal, height) and evaluate never called
+    succeeds and result == reaches(value, trial) and evaluate never called
   }
 
   claim if is_possible and not is_squeezed and known is none and succeeds {
     last evaluate returned point
-      and identical(point.x, proposal.x)
-      and result == reaches(point.value, proposal, height)
+      and identical(point.x, trial.proposal.x)
+      and result == reaches(point.value, trial)
   }
 
-  @figures.count_proposal()
+  // A failure that doesn't stop the envelope leaves the trial waiting, and the curve as it was.
+  claim identical(@waiting, if fails { some(trial) } else { none })
+  claim if fails and @problem is none { identical(@curve, old @curve) }
+
+  if @waiting is none {
+    @figures.count_proposal()
+  } else {
+    @retries = proof_only(Tally { count: @retries.count + 1 })
+  }
 
   // Rounding can put a proposal right on a bound.
-  if not @curve.support.contains(proposal.x) { return false }
-  if is_under(proposal, height, proposal.lower) {
+  if not @curve.support.contains(trial.proposal.x) { return false }
+  if is_under(trial, trial.proposal.lower) {
     @figures.count_squeeze()
     return true
   }
 
-  value = @curve.known_value(proposal.x) else { @learn(proposal.x, log_density) }
-  if not is_under(proposal, height, value) { return false }
+  value = @curve.known_value(trial.proposal.x) else { @learn(trial, log_density) }
+  if not is_under(trial, value) { return false }
   @figures.count_acceptance()
   true
 }
 
 // Whether the spot at this share of the upper envelope's height is under a log density's value.
-fn is_under(proposal: Proposal, height: F64, value: F64) -> Bool {
-  height < (value - proposal.upper).exp()
+fn is_under(trial: Trial, value: F64) -> Bool {
+  trial.height < (value - trial.proposal.upper).exp()
 }
 
 // The claims' own statement of that test, so that a slip in `is_under` can't change them too.
-spec fn reaches(log_value: F64, proposal: Proposal, height: F64) -> Bool {
-  (log_value - proposal.upper).exp() > height
+spec fn reaches(log_value: F64, trial: Trial) -> Bool {
+  (log_value - trial.proposal.upper).exp() > trial.height
 }
 
-// Evaluates the density at a new place, and tightens the envelopes.
-fn Envelope.learn<E>(edit self, x: F64, log_density: fn(F64) -> F64 fails E) -> F64
+// Evaluates the density at a new place, and tightens the envelopes. The trial waits until then.
+fn Envelope.learn<E>(edit self, trial: Trial, log_density: fn(F64) -> F64 fails E) -> F64
     fails Problem | E {
-  proved require @curve.support.contains(x) and not @curve.has_knot_at(x)
-  proved require @figures.spare_evaluations() >= 1
+  proved require needs_evaluation(trial, @curve) and @figures.rejected >= 1
+  proved require @figures.spare_evaluations() + @retries.count >= 1
 
   // No value is used until it has been checked for a bend.
   claim if succeeds { Curve.add returned none }
 
+  x = trial.proposal.x
+  @waiting = trial
   if not is_within_reach(x) { fail stop(edit @problem, :too_wide) }
   @figures.count_evaluation()
   point = evaluate(log_density, x) catch Problem(problem) { fail stop(edit @problem, problem) }
   if @curve.add(point) is some(bend) { fail stop(edit @problem, :bends_upward(bend)) }
   @hull = Hull.of(@curve)
+  @waiting = none
   point.value
 }
 
 // This can't be a method, since after a bend the envelope's claims only hold once it has stopped.
-fn stop(edit kept: Problem?, problem: Problem) -> Problem {
-  kept = problem
+fn stop(edit final: Problem?, problem: Problem) -> Problem {
+  final = problem
   problem
 }
 
 fn next_random<E>(uniform: fn() -> F64 fails E) -> F64 fails Problem | E {
+  claim if fails Problem(reported) { reported is :invalid_random(_) }
+
   random = uniform()
   if 0.0 <= random <= 1.0 { random } else { fail Problem.invalid_random(random) }
 }

@@ -1,8 +1,9 @@
 // What an envelope has done, over all of its calls.
 pub type Figures {
   pub readonly proposals: Size = 0,
+  // A draw that's kept after a failure is counted when it's made, and not when it's handed out.
   pub readonly accepted: Size = 0,
-  // This includes a proposal whose evaluation failed or showed a bend.
+  // This includes a proposal that's waiting for its evaluation, or that stopped the envelope.
   pub readonly rejected: Size = 0,
   // The accepted proposals that the lower envelope decided by itself.
   pub readonly squeezed: Size = 0,
@@ -18,7 +19,7 @@ pub fn Figures.acceptance_rate(self) -> F64? {
   if @proposals == 0 { none } else { F64(@accepted) / F64(@proposals) }
 }
 
-// How many more proposals got past the lower envelope than were evaluated.
+// How many more proposals got past the lower envelope than there have been evaluations.
 pub spec fn Figures.spare_evaluations(self) -> Int {
   (@proposals - @squeezed) - (@evaluations - @start_evaluations)
 }
