@@ -36,3 +36,84 @@ test "a normal whose deviation is a thousand floats keeps its recorded draws and
   expect found.draws.sum(x => x - 1e16) == total
   expect found.envelope.figures.evaluations == evaluations
 }
+
+const infinity = F64.infinity()
+
+// Each has a peak of 1 at or beside 0, so its width is its area.
+table Shape   | low: F64  | high: F64 | deviation: F64 | width: F64 {
+  normal      | -infinity | infinity  | 1.0            | 2.506628
+  laplace     | -infinity | infinity  | 1.414214       | 2.0
+  exponential | 0.0       | infinity  | 1.0            | 1.0
+  uniform     | -1.0      | 1.0       | 0.57735        | 2.0
+  // These two end in zeros, and not in bounds.
+  cliff       | -infinity | infinity  | 1.0            | 1.0
+  slab        | -infinity | infinity  | 0.57735        | 2.0
+}
+
+fn Shape.at(self, x: F64) -> F64 {
+  match self {
+    :normal => bell(x)
+    :laplace | :exponential => -x.abs()
+    :cliff => if x <= 0.0 { x } else { -infinity }
+    :uniform | :slab => if x.abs() <= 1.0 { 0.0 } else { -infinity }
+  }
+}
+
+// Starts on the shape once it's been moved to `place` and stretched by `unit`, with rough hints.
+fn Shape.start(self, place: F64, unit: F64, edit rng: random.Rng) -> Envelope {
+  bounds = Bounds { low: place + @low * unit, high: place + @high * unit }
+  options = Options {
+    guess: place - 0.5 * unit * rng.float(),
+    scale: max(unit * 10.0.pow(8.0 * rng.float() - 4.0), 0.0.nextafter(1.0)),
+  }
+
+  Envelope.new(x => @at((x - place) / unit), bounds, options)
+}
+
+// Half of these are powers of two, where the floats are twice as far apart on the outer side.
+fn any_place(edit rng: random.Rng) -> F64 {
+  digits = if rng.chance(0.5) { 1.0 } else { 1.0 + rng.float() }
+  digits.ldexp(rng.below(1800) - 900).copysign(rng.float() - 0.5)
+}
+
+fn outer_float(place: F64) -> F64 { (place.nextafter(2.0 * place) - place).abs() }
+fn inner_float(place: F64) -> F64 { (place.nextafter(0.0) - place).abs() }
+
+test "any density with a deviation of two floats or fewer is refused" (seed: u32) {
+  var rng = random.new(seed)
+  (shape, place) = (each(Shape.all), any_place(edit rng))
+  unit = each(2.0, 0.5 + 1.5 * rng.float()) * outer_float(place) / shape.deviation
+  expect shape.start(place, unit, edit rng) fails :too_narrow(_)
+}
+
+test "no density is refused with a deviation of a thousand floats, or a width of over 400" (
+  seed: u32,
+) {
+  var rng = random.new(seed)
+  (shape, place) = (each(Shape.all), any_place(edit rng))
+  expect shape.start(place, 1000.0 * inner_float(place) / shape.deviation, edit rng) succeeds
+  expect shape.start(place, 402.0 * outer_float(place) / shape.width, edit rng) succeeds
+}
+
+test "a narrow normal is refused, or else each float gets its own weight" {
+  floats = each(0.5, 1.0, 2.0, 3.0, 5.0, 10.0, 20.0, 40.0, 80.0, 160.0)
+  deviation = 2.0 * floats
+  options = Options { guess: 1e16, scale: deviation * each(0.1, 1.0, 3.0) }
+  var rng = random.new(1)
+  found = ars.sample(
+    50_000,
+    x => bell((x - 1e16) / deviation),
+    Bounds {},
+    () => rng.float(),
+    options,
+  ) catch :too_narrow(_) {
+    return
+  }
+
+  for step in -5..=5 {
+    below = [F64(step) - 0.5, F64(step) + 0.5].map(edge => (edge / floats / 2.0.sqrt()).erf() / 2.0)
+    expected = 50_000.0 * (below[1] - below[0])
+    count = found.draws.count(x => x == 1e16 + 2.0 * F64(step))
+    expect (F64(count) - expected).abs() <= 4.5 * expected.sqrt()
+  }
+}
