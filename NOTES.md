@@ -1,7 +1,7 @@
 # Notes
 
 ## Open questions about the spec
-- How narrow is too narrow? A peak is only refused once the floats run out, at a standard deviation of about a third of a float. Up to a float or two, its draws are weighted wrongly. Refusing those too would mean choosing a least width.
+- Should a very narrow density be `too_narrow` even when the search can't see its width? It's refused, but as `no_density` if only zeros were found, `no_start` if the evaluations ran out on the way to it, or `too_coarse` if rounding hides its shape. A wider density could have given the same values.
 
 ## Rules that must always hold
 1. My draws follow my density: the upper envelope is never below it, and the lower one is never above it.
@@ -12,6 +12,7 @@
 6. No evaluation is wasted: each one is kept, even at a coarse peak, and tightens the envelopes, and none loosens them by more than rounding.
 7. Every call ends, with draws or with the reason that there are none.
 8. However often my density fails, the draws that one envelope hands me, joined in order, are exactly those that the same random numbers give when it never fails.
+9. A density that's too narrow for floats is refused, and never drawn with the wrong weights.
 
 ## Other rules
 - "Single-peaked" means that the log bends only downward. A single peak with heavy tails, such as Student's t, is reported as bending upward.

@@ -11,6 +11,7 @@ import ./hull { Hull }
 import ./line { infinity }
 import ./point { Point, Rounding }
 import ./problem { Problem }
+import ./width
 
 pub data Options {
   // Roughly where the peak is, and how wide. Good hints save evaluations, and bad ones don't bias
@@ -62,6 +63,7 @@ pub fn find<E>(log_density: fn(F64) -> F64 fails E, bounds: Bounds, options: Opt
     invariant every evaluate returned seen { curve.knows(seen) }
 
     hull = Hull.of(curve)
+    if width.has_too_few_floats(curve, hull) { fail Problem.too_narrow(curve.highest().x) }
     if hull.log_upper_area - hull.log_lower_area <= widest_log_ratio {
       return Start { curve, evaluations }
     }
