@@ -37,6 +37,23 @@ test "a normal whose deviation is a thousand floats keeps its recorded draws and
   expect found.envelope.figures.evaluations == evaluations
 }
 
+test "a tiny width is too narrow, and that's seen long before the search's limit" {
+  (deviation, bounds) = each((1e-310, Bounds {}), (1.0, Bounds { low: 0.0, high: 1e-320 }))
+  options = Options { guess: 0.0, scale: deviation }
+  var calls = 0
+  expect_too_narrow(x => {
+    calls += 1
+    bell(x / deviation)
+  }, bounds, options)
+
+  expect calls < 200
+}
+
+test "a tiny normal that can still be drawn keeps its recorded draws and cost" {
+  found = sample_normal(0.0, 1e-309, Options { scale: 1e-309 })
+  expect found.draws.sum() == 1.2826279003879153e-308 and found.envelope.figures.evaluations == 871
+}
+
 const infinity = F64.infinity()
 
 // Each has a peak of 1 at or beside 0, so its width is its area.
