@@ -134,3 +134,10 @@ test "a narrow normal is refused, or else each float gets its own weight" {
     expect (F64(count) - expected).abs() <= 4.5 * expected.sqrt()
   }
 }
+
+test "any tiny density with rough hints either starts or is too narrow" (seed: u32) {
+  var rng = random.new(seed)
+  shape = each(Shape.all)
+  unit = 1e-306 * 10.0.pow(-17.0 * rng.float())
+  _ = shape.start(0.0, unit, edit rng) catch problem { expect problem is :too_narrow(_) }
+}
