@@ -17,6 +17,7 @@
 ## Other rules
 - "Single-peaked" means that the log bends only downward. A single peak with heavy tails, such as Student's t, is reported as bending upward.
 - The search for starting points uses no random numbers, and goes on until the lower envelope has a tenth of the upper one's area. It spends nothing on looking for distant bends.
+- The search ends with `too_narrow` as soon as overflowing slopes are sure to keep it from finishing. If it reaches its limit, the reason is `too_narrow` and not `no_start` when its points show a width of about 1e-307 or less.
 - If the density is zero at the guess, the search tries places on both sides. They're spaced by `scale`, by the distance to a finite bound, or by each in turn if that bound is more than a scale away.
 - Each proposal takes exactly three random numbers, so the same numbers give the same draws however they're split among calls.
 - A random number of exactly 0 or 1 never chooses a tail that has less than about 1e-16 of the upper envelope's area.

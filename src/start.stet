@@ -63,7 +63,10 @@ pub fn find<E>(log_density: fn(F64) -> F64 fails E, bounds: Bounds, options: Opt
     invariant every evaluate returned seen { curve.knows(seen) }
 
     hull = Hull.of(curve)
-    if width.has_too_few_floats(curve, hull) { fail Problem.too_narrow(curve.highest().x) }
+    if width.has_too_few_floats(curve, hull) or width.is_too_steep(curve) {
+      fail Problem.too_narrow(curve.highest().x)
+    }
+
     if hull.log_upper_area - hull.log_lower_area <= widest_log_ratio {
       return Start { curve, evaluations }
     }
@@ -74,6 +77,8 @@ pub fn find<E>(log_density: fn(F64) -> F64 fails E, bounds: Bounds, options: Opt
     if curve.add(point) is some(bend) { fail Problem.bends_upward(bend) }
   }
 
+  // Overflow can also hold the envelopes apart where that wasn't certain.
+  if width.is_tiny(curve) { fail Problem.too_narrow(curve.highest().x) }
   fail Problem.no_start(limit)
 }
 

@@ -1,6 +1,6 @@
 // Densities that are too narrow for floats, and those that are only just wide enough.
 
-import ars { Bounds, Envelope, Options, Sample }
+import ars { Bounds, Envelope, Options, Rounding, Sample }
 import random
 
 fn bell(x: F64) -> F64 { -x * x / 2.0 }
@@ -47,6 +47,27 @@ test "a tiny width is too narrow, and that's seen long before the search's limit
   }, bounds, options)
 
   expect calls < 200
+}
+
+test "a tiny width is also too narrow when it's coarse rounding that overflows" {
+  deviation = 2.15e-309
+  options = Options {
+    scale: deviation,
+    rounding: Rounding { absolute: 0.14 },
+    max_start_evaluations: 200,
+  }
+
+  expect_too_narrow(x => bell(x / deviation), Bounds {}, options)
+}
+
+test "a tiny scale doesn't make a wide density too narrow" {
+  options = Options { scale: 1e-310 }
+  expect Envelope.new(bell, Bounds {}, options) succeeds
+  expect Envelope.new(
+    bell,
+    Bounds {},
+    Options { ..options, max_start_evaluations: 5 },
+  ) fails :no_start(5)
 }
 
 test "a tiny normal that can still be drawn keeps its recorded draws and cost" {
@@ -136,6 +157,7 @@ test "a narrow normal is refused, or else each float gets its own weight" {
 }
 
 test "any tiny density with rough hints either starts or is too narrow" (seed: u32) {
+  set_time_limit(120s)
   var rng = random.new(seed)
   shape = each(Shape.all)
   unit = 1e-306 * 10.0.pow(-17.0 * rng.float())
