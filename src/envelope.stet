@@ -34,7 +34,7 @@ pub type Envelope {
   claim if @problem is some(:bends_upward(bend)) { @curve.confirms(bend) }
   // After the start, only a proposal that wasn't squeezed, or a retry, can cost an evaluation.
   claim @figures.spare_evaluations() + @retries.count >= 0
-  claim every x in @kept.items() { @bounds.low < x < @bounds.high }
+  claim are_inside(@kept, @bounds)
   // A waiting proposal counts as rejected, and only the density can decide it.
   claim if @problem is none and @waiting is some(trial) {
     @figures.rejected >= 1 and needs_evaluation(trial, @curve)
@@ -113,6 +113,11 @@ pub fn Envelope.draw<E>(
   for _ in @kept.size()..count {
     invariant has_learned(self, old self)
     invariant are_the_draws(@kept.items(), old self)
+
+    // The laws in proved.stet look inside this loop and the one in `draw_new`, and need these.
+    invariant are_inside(@kept, @bounds)
+    invariant every Curve.add returned found { found is none }
+    invariant identical(@bounds, old @bounds) and @bounds.covers(@curve.support)
 
     x = @draw_new(log_density, uniform)
     @kept.push(x)
@@ -202,6 +207,9 @@ fn Envelope.draw_new<E>(
     invariant has_learned(self, old self)
     invariant every Curve.add returned found { found is none }
     invariant @figures.accepted == old @figures.accepted and @problem is none
+    invariant identical(@bounds, old @bounds) and @bounds.covers(@curve.support)
+
+    // Only the first trial can be one that was waiting.
     invariant Envelope.decide.calls.size == run - ((old self).waiting?.run else 0)
     invariant if Envelope.decide called {
       @waiting is none
@@ -247,6 +255,12 @@ spec fn are_the_draws(draws: [F64], earlier: Envelope) -> Bool {
   draws.size == kept.size + made and every at, x in draws {
     identical(some(x), if at < kept.size { some(kept[at]) } else { calls[at - kept.size].result })
   }
+}
+
+spec fn are_inside(kept: Queue, bounds: Bounds) -> Bool {
+  opaque
+
+  every x in kept.items() { bounds.low < x < bounds.high }
 }
 
 spec fn Envelope.waiting_count(self) -> Int {
