@@ -114,7 +114,7 @@ pub fn Envelope.draw<E>(
     invariant has_learned(self, old self)
     invariant are_the_draws(@kept.items(), old self)
 
-    // The laws in proved.stet look inside this loop and the one in `draw_new`, and need these.
+    // The laws in proved.stet rest on these, here and in `draw_new`. They aren't always guessed.
     invariant are_inside(@kept, @bounds)
     invariant every Curve.add returned found { found is none }
     invariant identical(@bounds, old @bounds) and @bounds.covers(@curve.support)
