@@ -1,0 +1,117 @@
+#!/bin/sh
+# Adds this package to new projects as README.md says, releases them, and runs what was released.
+#
+# A user's project checks the package's guards again, and may reject one that passes here, even
+# under `stet release`. So no test or proof inside the package can stand in for this.
+set -eu
+
+package=$(cd "$(dirname "$0")/.." && pwd)
+work=$(mktemp -d)
+trap 'rm -rf "$work"' EXIT
+failures=0
+
+# Runs a command, which has to succeed and print no error.
+passes() {
+  if "$@" >"$work/log" 2>&1 </dev/null && ! grep -q 'error:' "$work/log"; then return; fi
+  cat "$work/log"
+  return 1
+}
+
+report_failure() {
+  echo "FAILED: $1"
+  failures=$((failures + 1))
+}
+
+# `ships NAME OUTPUT PROGRAM` releases the program in a new project, and checks what it prints.
+ships() {
+  cd "$work"
+  rm -rf user
+  passes stet new user tool empty
+  cd user
+  passes stet add "$package" stats/ars || report_failure "$1: adding the package"
+  printf '%s\n' "$3" >src/main.stet
+  if ! passes stet release; then
+    report_failure "$1: the release"
+    return
+  fi
+
+  printed=$(out/main) || printed="$printed (exit code $?)"
+  if [ "$printed" = "$2" ]; then echo "released: $1"; else report_failure "$1: got $printed"; fi
+}
+
+# Prints README.md's nth example.
+example() {
+  awk -v n="$1" '/^```/ { inside = /stet/ && ++seen == n; next } inside' "$package/README.md"
+}
+
+bell='fn bell(x: F64) -> F64 { -x * x / 2.0 }'
+
+ships "one draw" "1.2402 after 4 evaluations" "import stats/ars { Bounds, Envelope }
+
+$bell"'
+
+fn main() {
+  var envelope = Envelope.new(bell, Bounds {}), numbers = Deque.of([0.5, 0.5, 0.2])
+  draw = envelope.draw_one(bell, () => numbers.pop_front() else panic("proposed"))
+  Console.print("{draw.to_fixed(4)} after {envelope.figures.evaluations} evaluations")
+}'
+
+ships "kept draws" "failed at 1.2402
+0.7147
+1.6560
+1.2402
+3 proposals, 3 accepted, 0 rejected, 2 squeezed
+5 evaluations" "import stats/ars { Bounds, Envelope }
+
+$bell"'
+
+data TimedOut { x: F64 }
+
+fn flaky(x: F64, is_working: Bool) -> F64 {
+  if not is_working { fail TimedOut { x } }
+  bell(x)
+}
+
+fn main() {
+  var envelope = Envelope.new(bell, Bounds {})
+  var numbers = Deque.of([0.5, 0.75, 0.1, 0.5, 0.25, 0.01, 0.5, 0.5, 0.2])
+  _ = envelope.draw(3, x => flaky(x, false), () => numbers.pop_front() else panic("proposed"))
+    catch TimedOut(failure) { Console.print("failed at {failure.x.to_fixed(4)}") }
+
+  for is_working in [false, false, true] {
+    Console.print(envelope.draw_one(x => flaky(x, is_working), () => panic("proposed")).to_fixed(4))
+  }
+
+  figures = envelope.figures
+  Console.print(
+    "{figures.proposals} proposals, {figures.accepted} accepted, {figures.rejected} rejected, "
+      + "{figures.squeezed} squeezed\n{figures.evaluations} evaluations"
+  )
+}'
+
+ships "all the calls together" "points at -1 0 2
+from -0.5000 to 0.2500
+has a rate: false
+6 draws" "import random
+import stats/ars { Bounds, Envelope }
+
+$bell"'
+
+fn main() {
+  var rng = random.new(7), envelope = Envelope.new(bell, Bounds {})
+  Console.print("points at {envelope.points().map(point => "{point.x}").join(" ")}")
+  Console.print("from {envelope.lower(0.5).to_fixed(4)} to {envelope.upper(0.5).to_fixed(4)}")
+  Console.print("has a rate: {envelope.figures.acceptance_rate() is not none}")
+
+  var draws = ars.sample(3, bell, Bounds {}, () => rng.float()).draws
+  draws += envelope.draw(2, bell, () => rng.float())
+  draws.push(envelope.draw_one(bell, () => rng.float()))
+  Console.print("{draws.size} draws")
+}'
+
+ships "README.md's first example" \
+  "[0.9118882904774073, 1.250680264764168, 2.6327549887221435, 1.4273472845956394, 3.103161972862964]
+1000 more, for 33 evaluations in all" "$(example 1)"
+
+echo "$failures failures"
+[ "$failures" -eq 0 ]
