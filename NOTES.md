@@ -13,6 +13,7 @@
 7. Every call ends, with draws or with the reason that there are none.
 8. However often my density fails, the draws that one envelope hands me, joined in order, are exactly those that the same random numbers give when it never fails.
 9. A density that's too narrow for floats is refused, and never drawn with the wrong weights.
+10. I can add the package as README.md says, with no error, and release a program that uses any of its calls with no further step, whether or not my density can fail.
 
 ## Other rules
 - "Single-peaked" means that the log bends only downward. A single peak with heavy tails, such as Student's t, is reported as bending upward.

@@ -113,5 +113,86 @@ ships "README.md's first example" \
   "[0.9118882904774073, 1.250680264764168, 2.6327549887221435, 1.4273472845956394, 3.103161972862964]
 1000 more, for 33 evaluations in all" "$(example 1)"
 
+# The calls are generic, so a release checks each again for the functions that it's given. Here are
+# the kinds that a user can give. They all return the same numbers.
+steady='fn log_density(x: F64) -> F64 { -x * x / 2.0 }
+fn uniform(edit rng: random.Rng) -> F64 { rng.float() }'
+
+failing_density='data TimedOut {}
+fn log_density(x: F64) -> F64 { if x > 99.0 { fail TimedOut {} } else { -x * x / 2.0 } }
+fn uniform(edit rng: random.Rng) -> F64 { rng.float() }'
+
+failing_ports='data TimedOut {}
+data RanOut {}
+
+fn log_density(x: F64) -> F64 {
+  if Clock.now() < Moment.epoch() { fail TimedOut {} }
+  -x * x / 2.0
+}
+
+fn uniform(edit rng: random.Rng) -> F64 {
+  if Clock.now() < Moment.epoch() { fail RanOut {} }
+  rng.float()
+}'
+
+# `ships_call NAME OUTPUT BODY` releases a main with each of those kinds.
+ships_call() {
+  bodies="${bodies-} $3"
+  for kind in steady failing_density failing_ports; do
+    eval "functions=\$$kind"
+    ships "$1, $kind" "$2" "import random
+import stats/ars { Bounds }
+
+$functions
+
+fn main() {
+  var rng = random.new(7)$3
+}"
+  done
+}
+
+ships_call sample "[-0.654, -0.899] 7" '
+  options = ars.Options { scale: 2.0 }
+  found = ars.sample(2, x => log_density(x), Bounds {}, () => uniform(edit rng), options)
+  Console.print("{found.draws.map(x => x.round_to(4))} {found.envelope.figures.evaluations}")'
+
+ships_call draw "[-1.2206, -1.1164] 6" '
+  var envelope = ars.Envelope.new(x => log_density(x), Bounds {})
+  draws = envelope.draw(2, x => log_density(x), () => uniform(edit rng))
+  Console.print("{draws.map(x => x.round_to(4))} {envelope.figures.evaluations}")'
+
+ships_call draw_one "-1.2206 6" '
+  var envelope = ars.Envelope.new(x => log_density(x), Bounds {})
+  draw = envelope.draw_one(x => log_density(x), () => uniform(edit rng))
+  Console.print("{draw.round_to(4)} {envelope.figures.evaluations}")'
+
+ships_call "no draws" "true 3 true" '
+  envelope = ars.Envelope.new(x => log_density(x), Bounds {})
+  x = uniform(edit rng)
+  is_apart = envelope.lower(x) < envelope.upper(x)
+  Console.print("{is_apart} {envelope.points().size} {envelope.figures.acceptance_rate() is none}")'
+
+ships "README.md's retrying example" 1000 "import random
+import stats/ars { Bounds }
+
+$failing_density
+
+fn draw_all(edit rng: random.Rng) -> List<F64> {
+$(example 2 | sed 's/^/  /')
+}"'
+
+fn main() {
+  var rng = random.new(7)
+  Console.print("{draw_all(edit rng).size}")
+}'
+
+# A call that's added to README.md's table needs a program here too.
+for call in $(sed -n '/^## Calls/,/^$/p' "$package/README.md" | grep -oE '[a-z_]+\('); do
+  case $bodies in
+    *".$call"*) ;;
+    *) report_failure "no program calls $call)" ;;
+  esac
+done
+
 echo "$failures failures"
 [ "$failures" -eq 0 ]
