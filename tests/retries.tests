@@ -62,6 +62,16 @@ test "the draws from before a failure are handed out first" {
   expect counts(envelope) == [3, 3, 0, 2] and envelope.figures.evaluations == 5
 }
 
+test "kept draws come out one at a time while the density still fails" {
+  var envelope = interrupted()
+  for kept in [0.7147, 1.656] {
+    expect envelope.draw_one(_ => fail TimedOut {}, () => panic("proposed")).round_to(4) == kept
+  }
+
+  expect envelope.draw_one(bell, () => panic("proposed")).round_to(4) == 1.2402
+  expect counts(envelope) == [3, 3, 0, 2] and envelope.figures.evaluations == 5
+}
+
 test "an envelope that has stopped for good doesn't hand out its kept draws" {
   var envelope = interrupted()
   expect envelope.draw(3, _ => -9.0, () => panic("proposed")) fails :bends_upward(_)
