@@ -152,7 +152,7 @@ pub fn Envelope.draw_one<E>(
   claim if fails Problem(reported) and is_final(reported) { identical(@problem, some(reported)) }
 
   if @problem is some(problem) { fail problem }
-  if @kept.size() >= 1 { @kept.take_oldest(1)[0] } else { @draw_new(log_density, uniform) }
+  @kept.take_one() else @draw_new(log_density, uniform)
 }
 
 // Tries proposals until one is accepted, starting with any that's waiting.

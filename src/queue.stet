@@ -27,3 +27,15 @@ pub fn Queue.take_oldest(edit self, count: Size) -> List<F64> {
   if @taken >= @size() { self = Queue { draws: copy @draws[@taken..] } }
   oldest
 }
+
+// This uses `get`, since a project that adds the package can't prove `take_oldest(1)[0]` in range.
+pub fn Queue.take_one(edit self) -> F64? {
+  claim match result {
+    some(x) => identical([x] + @items(), old @items())
+    none => @size() == 0 and identical(self, old self)
+  }
+
+  oldest = try @draws.get(@taken)
+  _ = @take_oldest(1)
+  oldest
+}
