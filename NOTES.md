@@ -1,7 +1,7 @@
 # Notes
 
 ## Open questions about the spec
-- Should a very narrow density be `too_narrow` even when the search can't see its width? It's refused, but as `no_density` if only zeros were found, `no_start` if the evaluations ran out on the way to it, or `too_coarse` if rounding hides its shape. A wider density could have given the same values.
+None.
 
 ## Rules that must always hold
 1. My draws follow my density: the upper envelope is never below it, and the lower one is never above it.
