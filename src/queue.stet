@@ -21,14 +21,11 @@ pub fn Queue.take_oldest(edit self, count: Size) -> List<F64> {
 
   if count == @draws.size { return replace(edit @draws, []) }
   oldest = copy @draws[@taken..@taken + count]
-  @taken += count
-
-  // The rest are only moved once half have gone, so that taking one at a time stays cheap.
-  if @taken >= @size() { self = Queue { draws: copy @draws[@taken..] } }
+  @drop_oldest(count)
   oldest
 }
 
-// This uses `get`, since a project that adds the package can't prove `take_oldest(1)[0]` in range.
+// Use this in place of `take_oldest(1)[0]`, which a project that adds the package would reject.
 pub fn Queue.take_one(edit self) -> F64? {
   claim match result {
     some(x) => identical([x] + @items(), old @items())
@@ -36,6 +33,15 @@ pub fn Queue.take_one(edit self) -> F64? {
   }
 
   oldest = try @draws.get(@taken)
-  _ = @take_oldest(1)
+  @drop_oldest(1)
   oldest
+}
+
+fn Queue.drop_oldest(edit self, count: Size) {
+  proved require count <= @size()
+
+  @taken += count
+
+  // The rest are only moved once half have gone, so that taking one at a time stays cheap.
+  if @taken >= @size() { self = Queue { draws: copy @draws[@taken..] } }
 }
