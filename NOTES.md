@@ -1,7 +1,7 @@
 # Notes
 
 ## Open questions about the spec
-None.
+- Is a chain's cost of 5.5 evaluations also meant for a curve that ends in a wall which the bounds don't give? That's a drop to zero density, or sides as steep as those of -x^8. Only places may carry over, so each move has to find the wall again. With zeros on both sides, the start alone needs three points and two zeros. For now such curves are taken to be outside that promise, and cost up to about 7.
 
 ## Rules that must always hold
 1. My draws follow my density: the upper envelope is never below it, and the lower one is never above it.
@@ -14,6 +14,10 @@ None.
 8. However often my density fails, the draws that one envelope hands me, joined in order, are exactly those that the same random numbers give when it never fails.
 9. A density that's too narrow for floats is refused, and never drawn with the wrong weights.
 10. I can add the package as README.md says, with no error, and release a program that uses any of its calls with no further step, whether or not my density can fail.
+11. Whatever curves a chain had before, each draw follows the present one exactly. The past only changes where the search looks: no value, zero, kept draw or waiting proposal carries over.
+12. A chain's totals match the calls that my density really got, and its accepted and rejected proposals add up to those made, whatever fails.
+13. If my density fails during a move, repeating the move gives just what I'd have got without the failure.
+14. Rules 1 to 10 also hold for each curve of a chain, and for a program that uses one.
 
 ## Other rules
 - "Single-peaked" means that the log bends only downward. A single peak with heavy tails, such as Student's t, is reported as bending upward.
@@ -29,3 +33,8 @@ None.
 - Zero density beyond the outer points narrows the upper envelope and leaves the lower one as it was. Between two points it's a bend. The lowest float counts as zero density, like negative infinity.
 - A guess on or outside the bounds stands for the nearer end.
 - The density is never evaluated beyond half of the largest float. One that would need it is `too_wide`.
+- A later move's guess is the median of the last curve's lower envelope, as it stood after its draws, and its scale is the distance between that envelope's quartiles. So on a lopsided curve it looks a little to the heavy side of the peak, and never on a bound.
+- After the density fails during a move, the next move looks in the same place, even if it's to another curve. A `Problem` from a density that itself draws is such a failure, and not a refusal.
+- Every refusal sends a chain back to its guess and scale, even `invalid_bounds`, which evaluates nothing. `stuck` and a bad random number don't.
+- A curve that has stopped for good stays the chain's present one until the next move, so drawing gives its problem and not `no_curve`.
+- With no curve, even a call for no draws fails.
