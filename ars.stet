@@ -10,6 +10,7 @@ pub module
 must only panic explicitly
 
 import ./src/bounds
+import ./src/chain
 import ./src/curve { Curve }
 import ./src/envelope
 import ./src/figures
@@ -19,6 +20,7 @@ import ./src/start
 
 pub type Bend = point.Bend
 pub type Bounds = bounds.Bounds
+pub type Chain = chain.Chain
 pub type Envelope = envelope.Envelope
 pub type Figures = figures.Figures
 pub type Options = start.Options

@@ -14,6 +14,7 @@ pub type Problem =
   | too_coarse(Point)
   | invalid_random(F64)
   | stuck(Int)
+  | no_curve
 
 Problem is Shown {
   fn text(self) -> Text {
@@ -37,6 +38,7 @@ Problem is Shown {
           + "out its constant terms, or allow less rounding"
       :invalid_random(number) => "the random number {number} isn't from 0 to 1"
       :stuck(run) => "{run} proposals in a row were rejected, so the numbers can't be random"
+      :no_curve => "there's no curve to draw from until a move of the chain succeeds"
     }
   }
 }
