@@ -2,13 +2,18 @@
 
 import ./bounds { Bounds }
 import ./envelope { Envelope }
+import ./figures { Figures }
 import ./problem { Problem }
 import ./start { Options }
 
 pub type Chain {
   // The present curve's envelope. There's none at first, or after a move has failed.
   pub readonly envelope: Envelope? = none,
+  // How many moves have succeeded.
+  pub readonly moves: Size = 0,
   options: Options,
+  // The figures of the curves that have ended, and of the moves that failed.
+  past: Figures = Figures.new(0),
 }
 
 // Makes a chain that has no curve yet. Its options are checked when it moves.
@@ -17,8 +22,20 @@ pub fn Chain.new(options: Options = Options {}) -> Chain { Chain { options } }
 // Ends the present curve, even if this then fails, and finds starting points for a new one.
 pub fn Chain.move<E>(edit self, log_density: fn(F64) -> F64 fails E, bounds: Bounds)
     fails Problem | E {
+  @past = @totals()
   @envelope = none
-  @envelope = Envelope.new(log_density, bounds, @options)
+
+  // A start that fails gives no figures, so its calls are counted here.
+  var calls: Size = 0
+  @envelope = Envelope.new(x => {
+    calls += 1
+    log_density(x)
+  }, bounds, @options) catch failure {
+    @past = @past.plus(Figures.new(calls))
+    fail failure
+  }
+
+  @moves += 1
 }
 
 // Draws from the present curve, as `Envelope.draw` does. Pass the density that the move was given.
@@ -41,4 +58,10 @@ pub fn Chain.draw_one<E>(
 ) -> F64 fails Problem | E {
   edit present = @envelope else fail Problem.no_curve
   present.draw_one(log_density, uniform)
+}
+
+// The figures of all the curves, including the present one. The calls that a failed move made count
+// as starting evaluations.
+pub fn Chain.totals(self) -> Figures {
+  if @envelope is some(present) { @past.plus(present.figures) } else { @past }
 }

@@ -1,4 +1,4 @@
-// What an envelope has done, over all of its calls.
+// What an envelope or a chain has done, over all of its calls.
 pub type Figures {
   pub readonly proposals: Size = 0,
   // A draw that's kept after a failure is counted when it's made, and not when it's handed out.
@@ -26,6 +26,21 @@ pub spec fn Figures.spare_evaluations(self) -> Int {
 
 internal fn Figures.new(start_evaluations: Size) -> Figures {
   Figures { evaluations: start_evaluations, start_evaluations }
+}
+
+internal fn Figures.plus(self, other: Figures) -> Figures {
+  Figures {
+    proposals: total(@proposals, other.proposals),
+    accepted: total(@accepted, other.accepted),
+    rejected: total(@rejected, other.rejected),
+    squeezed: total(@squeezed, other.squeezed),
+    evaluations: total(@evaluations, other.evaluations),
+    start_evaluations: total(@start_evaluations, other.start_evaluations),
+  }
+}
+
+fn total(first: Size, second: Size) -> Size {
+  Size.of(first + second) else panic("no chain makes 2^56 proposals or evaluations")
 }
 
 // A proposal counts as rejected until it's accepted, so the figures add up wherever a call fails.

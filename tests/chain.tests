@@ -1,6 +1,6 @@
 // Moving a chain from one curve to the next, and drawing from it.
 
-import ars { Bounds, Chain, Envelope, Options, Problem }
+import ars { Bounds, Chain, Envelope, Figures, Options, Problem }
 import random
 
 data TimedOut {}
@@ -10,6 +10,17 @@ fn bell(x: F64) -> F64 { -x * x / 2.0 }
 fn present(chain: Chain) -> Envelope { chain.envelope else panic("there's no curve") }
 
 fn places(chain: Chain) -> List<F64> { present(chain).points().map(point => point.x) }
+
+fn counts(figures: Figures) -> [Int; 6] {
+  [
+    figures.proposals,
+    figures.accepted,
+    figures.rejected,
+    figures.squeezed,
+    figures.evaluations,
+    figures.start_evaluations,
+  ]
+}
 
 fn expect_no_curve(edit chain: Chain) {
   expect chain.envelope is none
@@ -23,11 +34,13 @@ test "a chain has no curve until it moves, and then draws as an envelope does" {
   var chain = Chain.new(), numbers = Deque.of([0.5, 0.5, 0.2])
   expect_no_curve(edit chain)
   expect "{Problem.no_curve}".starts_with("there's no curve")
+  expect chain.moves == 0 and counts(chain.totals()) == [0; 6]
 
   chain.move(bell, Bounds {})
   expect places(chain) == [-1.0, 0.0, 2.0]
   draw = chain.draw_one(bell, () => numbers.pop_front() else panic("proposed"))
   expect draw.round_to(4) == 1.2402
+  expect chain.moves == 1 and counts(chain.totals()) == [1, 1, 0, 0, 4, 3]
 }
 
 test "a chain's first curve has the draws and figures that sample gives" (seed: u32, count: u8) {
@@ -64,6 +77,7 @@ test "a chain's failed draw is retried by drawing again" {
 
 test "a chain's move drops the kept draws and the waiting proposal" (seed: u32) {
   var chain = interrupted(), rng = random.new(seed), taken = 0
+  expect counts(chain.totals()) == [3, 2, 1, 2, 4, 3]
   chain.move(x => bell(x - 100.0), Bounds { low: 50.0, high: 150.0 })
   draw = chain.draw_one(
     x => bell(x - 100.0),
@@ -75,6 +89,8 @@ test "a chain's move drops the kept draws and the waiting proposal" (seed: u32) 
 
   own = present(chain).figures
   expect 50.0 < draw < 150.0 and own.accepted == 1 and taken == 3 * own.proposals
+  expect chain.moves == 2 and chain.totals().accepted == 3
+  expect chain.totals().rejected == own.rejected + 1
 }
 
 test "a chain's move ends the old curve, even if it fails" {
@@ -102,5 +118,79 @@ test "a chain with bad options refuses every move" {
   var chain = Chain.new(Options { scale: 0.0 })
   for _ in 0..2 {
     expect chain.move(_ => panic("evaluated"), Bounds {}) fails :invalid_option(_)
+  }
+}
+
+// What a step's density does. The first two go wrong at one of the step's first four calls.
+type Behavior = times_out(Call) | is_invalid(Call) | works
+type Call = Int where 1 <= it <= 4
+type Step = move(i8, Behavior) | move_to_empty_bounds | draw(u8, Behavior) | draw_badly
+
+// Watches a chain's calls from outside.
+data Tally { moves: Int = 0, calls: Int = 0, start_calls: Int = 0, numbers: Int = 0 }
+
+fn Tally.evaluate(edit self, x: F64, behavior: Behavior, calls_before: Int) -> F64 {
+  @calls += 1
+  match behavior {
+    :times_out(call) if @calls - calls_before == call => fail TimedOut {}
+    :is_invalid(call) if @calls - calls_before == call => F64.nan()
+    else => bell(x)
+  }
+}
+
+test "a chain's totals match the calls that were really made, whatever fails" (
+  seed: u32,
+  steps: List<Step>,
+) {
+  var chain = Chain.new(), rng = random.new(seed), tally = Tally {}, mean = 0.0
+  var ended = [0; 6]
+  for step in steps {
+    before = tally.calls
+    match step {
+      :move(place, behavior) => {
+        ended = counts(chain.totals())
+        mean = F64(place)
+        bounds = Bounds { low: mean - 1.0 }
+        {
+          chain.move(x => tally.evaluate(x - mean, behavior, before), bounds)
+          tally.moves += 1
+        } catch _ {
+          expect behavior is not :works
+        }
+
+        tally.start_calls += tally.calls - before
+      }
+      :move_to_empty_bounds => {
+        ended = counts(chain.totals())
+        expect chain.move(bell, Bounds { low: 0.0, high: 0.0 }) fails :invalid_bounds(_)
+      }
+      :draw(count, behavior) => {
+        var numbers = 0
+        draws = chain.draw(
+          count,
+          x => tally.evaluate(x - mean, behavior, before),
+          () => {
+            numbers += 1
+            rng.float()
+          },
+        ) catch _ {
+          List<F64>()
+        }
+
+        tally.numbers += numbers
+        expect draws.all(x => mean - 1.0 < x < mean + 10.0)
+      }
+      :draw_badly => _ = chain.draw_one(
+        x => tally.evaluate(x - mean, :works, before),
+        () => 2.0,
+      ) catch _ {}
+    }
+
+    totals = chain.totals()
+    expect chain.moves == tally.moves and 3 * totals.proposals == tally.numbers
+    expect totals.evaluations == tally.calls and totals.start_evaluations == tally.start_calls
+    expect totals.accepted + totals.rejected == totals.proposals
+    own = if chain.envelope is some(envelope) { counts(envelope.figures) } else { [0; 6] }
+    for at in 0..4 { expect counts(totals)[at] == ended[at] + own[at] }
   }
 }
