@@ -3,6 +3,7 @@
 import ./bounds { Bounds }
 import ./envelope { Envelope }
 import ./figures { Figures }
+import ./hints { Hints }
 import ./problem { Problem }
 import ./start { Options }
 
@@ -12,6 +13,8 @@ pub type Chain {
   // How many moves have succeeded.
   pub readonly moves: Size = 0,
   options: Options,
+  // What the last curve left for the search. It's kept so that a failed move can be repeated.
+  hints: Hints? = none,
   // The figures of the curves that have ended, and of the moves that failed.
   past: Figures = Figures.new(0),
 }
@@ -19,23 +22,37 @@ pub type Chain {
 // Makes a chain that has no curve yet. Its options are checked when it moves.
 pub fn Chain.new(options: Options = Options {}) -> Chain { Chain { options } }
 
-// Ends the present curve, even if this then fails, and finds starting points for a new one.
+// Ends the present curve, even if this then fails, and finds starting points for a new one. The
+// search starts where the last curve's peak was, and no value of that curve is used.
+//
+// If the density fails, this is safe to repeat. After a `Problem`, the next move is like a first.
 pub fn Chain.move<E>(edit self, log_density: fn(F64) -> F64 fails E, bounds: Bounds)
     fails Problem | E {
-  @past = @totals()
-  @envelope = none
+  @end_curve()
 
   // A start that fails gives no figures, so its calls are counted here.
   var calls: Size = 0
   @envelope = Envelope.new(x => {
     calls += 1
     log_density(x)
-  }, bounds, @options) catch failure {
+  }, bounds, @search_options()) catch failure {
+    if failure is Problem(_) { @hints = none }
     @past = @past.plus(Figures.new(calls))
     fail failure
   }
 
   @moves += 1
+}
+
+fn Chain.end_curve(edit self) {
+  if @envelope is some(present) { @hints = present.hints() }
+  @past = @totals()
+  @envelope = none
+}
+
+fn Chain.search_options(self) -> Options {
+  hints = @hints else return @options
+  Options { ..@options, guess: hints.guess, scale: hints.scale }
 }
 
 // Draws from the present curve, as `Envelope.draw` does. Pass the density that the move was given.

@@ -4,6 +4,7 @@ import ./bounds { Bounds }
 import ./curve { Curve }
 import ./density { evaluate, is_within_reach, was_evaluated }
 import ./figures { Figures }
+import ./hints { Hints }
 import ./hull { Hull, Proposal }
 import ./point { Point }
 import ./problem { Problem }
@@ -238,6 +239,11 @@ pub fn Envelope.lower(self, x: F64) -> F64 { @hull.lower(x) }
 
 // The evaluated points where the density isn't zero, from left to right.
 pub fn Envelope.points(self) -> List<Point> { @curve.knots.map(knot => knot.point) }
+
+// Where to look for a curve that's close to this one. One that has stopped can't be trusted.
+internal fn Envelope.hints(self) -> Hints? {
+  if @problem is none { Hints.of(@hull) } else { none }
+}
 
 // The problems that are the density's fault, and so would come back however long it was sampled.
 spec fn is_final(problem: Problem) -> Bool {

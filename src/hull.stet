@@ -11,6 +11,8 @@ import ./line { Line, Segment, infinity, log_sum }
 // outer knot to the end of the support.
 pub data Piece { upper: Segment, lower: Line, gap: Bounds }
 
+pub fn Piece.lower_segment(self) -> Segment { Segment { ..@upper, line: @lower } }
+
 // A place that was drawn from the upper envelope, and both envelopes' values there.
 pub data Proposal { x: F64, upper: F64, lower: F64 }
 
@@ -35,8 +37,7 @@ pub fn Hull.of(curve: Curve) -> Hull {
   pieces = pieces_of(curve)
   log_areas = pieces.map(piece => piece.upper.log_area())
   log_upper_area = log_sum(log_areas)
-  log_lower_area =
-    log_sum(pieces.map(piece => Segment { ..piece.upper, line: piece.lower }.log_area()))
+  log_lower_area = log_sum(pieces.map(piece => piece.lower_segment().log_area()))
 
   // A large log is rounded coarsely, so these areas don't quite add up to 1. They're divided by
   // their own total, or the last piece would get what's missing, however little area it has.

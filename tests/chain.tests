@@ -1,6 +1,6 @@
 // Moving a chain from one curve to the next, and drawing from it.
 
-import ars { Bounds, Chain, Envelope, Figures, Options, Problem }
+import ars { Bounds, Chain, Envelope, Figures, Options, Problem, Rounding }
 import random
 
 data TimedOut {}
@@ -119,6 +119,134 @@ test "a chain with bad options refuses every move" {
   for _ in 0..2 {
     expect chain.move(_ => panic("evaluated"), Bounds {}) fails :invalid_option(_)
   }
+}
+
+fn normal(x: F64, mean: F64) -> F64 { bell((x - mean) / 0.05) }
+
+fn chain_at_1000(options: Options = Options {}) -> Chain {
+  var chain = Chain.new(options)
+  chain.move(x => normal(x, 1000.0), Bounds {})
+  chain
+}
+
+// Moves a chain, and returns where it looked, in order.
+fn places_tried(edit chain: Chain, log_density: fn(F64) -> F64) -> List<F64> {
+  var tried = List<F64>()
+  chain.move(x => {
+    tried.push(x)
+    log_density(x)
+  }, Bounds {})
+
+  tried
+}
+
+test "a chain's later move looks first at the last peak, at about its width" (
+  seed: u32,
+  count: u8,
+) {
+  var chain = chain_at_1000(), rng = random.new(seed)
+  _ = chain.draw(count, x => normal(x, 1000.0), () => rng.float())
+  tried = places_tried(edit chain, x => normal(x, 1000.05) - 5000.0)
+  expect (tried[0] - 1000.0).abs() < 0.05 and 0.02 < (tried[1] - tried[0]).abs() < 0.1
+
+  // Only places carry over: these are the new curve's own values, and its only ones.
+  expect places(chain) == tried.sorted()
+  expect present(chain).points().all(point => point.value == normal(point.x, 1000.05) - 5000.0)
+}
+
+// Makes a move to the normal at 1000.05, whose density fails at this call.
+fn fail_move<E>(edit chain: Chain, failing_call: Int, failure: fn() -> F64 fails E) {
+  var calls = 0
+  expect chain.move(x => {
+    calls += 1
+    if calls == failing_call { failure() } else { normal(x, 1000.05) }
+  }, Bounds {}) fails _
+}
+
+test "repeating a chain's failed move gives just what it would have without the failure" {
+  (failing_call, failures) = each((2, 1), (1, 1), (3, 1), (2, 3))
+
+  // A density that itself draws can fail with a Problem, and that isn't a refusal.
+  is_problem = each(false, true)
+  var steady = chain_at_1000(), flaky = chain_at_1000()
+  for _ in 0..failures {
+    fail_move(edit flaky, failing_call, () => {
+      if is_problem { fail Problem.too_wide } else { fail TimedOut {} }
+    })
+
+    expect_no_curve(edit flaky)
+  }
+
+  steady.move(x => normal(x, 1000.05), Bounds {})
+  flaky.move(x => normal(x, 1000.05), Bounds {})
+  expect present(flaky).points() == present(steady).points()
+
+  var rng = random.new(1), again = random.new(1)
+  expect flaky.draw(50, x => normal(x, 1000.05), () => rng.float())
+    == steady.draw(50, x => normal(x, 1000.05), () => again.float())
+  expect flaky.moves == 2 and steady.moves == 2
+  for at, extra in [0, 0, 0, 0, failing_call * failures, failing_call * failures] {
+    expect counts(flaky.totals())[at] == counts(steady.totals())[at] + extra
+  }
+}
+
+test "after a bend in a move, a chain's next move is like a first one" {
+  var chain = chain_at_1000()
+  {
+    chain.move(x => x * x / 2.0, Bounds {})
+    panic("the bend was missed")
+  } catch :bends_upward(bend) {
+    expect [bend.left, bend.middle, bend.right].all(point => point.value == point.x * point.x / 2.0)
+    expect bend.left.x < bend.middle.x < bend.right.x
+  }
+
+  expect_no_curve(edit chain)
+  expect places_tried(edit chain, bell) == [0.0, -1.0, 2.0] and chain.moves == 2
+}
+
+test "after any refusal or stop, a chain goes back to its own guess and scale" {
+  options = Options { guess: 0.5, scale: 0.75 }
+  var chain = chain_at_1000(options), fresh = Chain.new(options), rng = random.new(1)
+  match each(0..5) {
+    0 => expect chain.move(bell, Bounds { low: 1.0, high: 1.0 }) fails :invalid_bounds(_)
+    1 => expect chain.move(_ => -F64.infinity(), Bounds {}) fails :no_density(_)
+    2 => expect chain.move(_ => F64.nan(), Bounds {}) fails :invalid_value(_)
+    3 => expect chain.move(x => bell((x - 1000.0) / 1e-13), Bounds {}) fails :too_narrow(_)
+    else => expect chain.draw(1000, _ => F64.nan(), () => rng.float()) fails :invalid_value(_)
+  }
+
+  // A failure of the density in between doesn't bring the old place back.
+  if each(false, true) { fail_move(edit chain, 1, () => fail TimedOut {}) }
+  tried = places_tried(edit chain, bell)
+  expect tried[0] == 0.5 and tried == places_tried(edit fresh, bell)
+}
+
+test "a chain keeps its place after a draw fails without stopping the curve" {
+  var chain = chain_at_1000(), rng = random.new(1)
+  match each(0..3) {
+    0 => expect chain.draw(1000, _ => fail TimedOut {}, () => rng.float()) fails TimedOut {}
+    1 => expect chain.draw(1, x => normal(x, 1000.0), () => 1.0) fails :stuck(_)
+    else => expect chain.draw(1, x => normal(x, 1000.0), () => 2.0) fails :invalid_random(_)
+  }
+
+  expect (places_tried(edit chain, x => normal(x, 1000.0))[0] - 1000.0).abs() < 0.05
+}
+
+test "a chain's later moves keep to its limit and its rounding" {
+  options = Options {
+    guess: 1000.0,
+    scale: 0.05,
+    rounding: Rounding { relative: 0.0 },
+    max_start_evaluations: 7,
+  }
+
+  // This would be too coarse with the usual rounding.
+  var chain = chain_at_1000(options)
+  chain.move(x => normal(x, 1000.0) + 1e13, Bounds {})
+
+  before = chain.totals().evaluations
+  expect chain.move(bell, Bounds {}) fails :no_start(7)
+  expect chain.totals().evaluations == before + 7
 }
 
 // What a step's density does. The first two go wrong at one of the step's first four calls.
