@@ -1,6 +1,6 @@
 // Compares draws with distributions whose cumulative probabilities are known in closed form.
 
-import ars { Bounds, Envelope, Options, Rounding }
+import ars { Bounds, Chain, Envelope, Options, Rounding }
 import random
 
 const infinity = F64.infinity()
@@ -92,6 +92,42 @@ test "draws follow a density that's moved, stretched and far too small for a flo
     ars.sample(3000, x => family.log_density((x - origin) / width) - 1e7, bounds, () => rng.float())
 
   expect_fit(family, found.draws.map(x => (x - origin) / width))
+}
+
+test "a chain's draws follow each density, whichever came before it" {
+  var chain = Chain.new(), rng = random.new(300)
+  var draws = Family.all.map(_ => List<F64>())
+  for _ in 0..50_000 {
+    family = try rng.choice(Family.all)
+    height = 1000.0 * rng.normal()
+    origin = rng.normal()
+    bounds = Bounds { low: origin + family.low, high: origin + family.high }
+    chain.move(x => family.log_density(x - origin) + height, bounds)
+    draw = chain.draw_one(x => family.log_density(x - origin) + height, () => rng.float())
+    draws[Int(family)].push(draw - origin)
+  }
+
+  for family in Family.all { expect_fit(family, draws[Int(family)]) }
+}
+
+test "a chain that takes turns between far curves finds each, and its draws follow them" {
+  normals = [(1000.0, 0.05), (-5.0, 20.0)]
+  var chain = Chain.new(), rng = random.new(400), scores = [List<F64>(), List<F64>()]
+  for _ in 0..10_000 {
+    for at, (mean, deviation) in normals {
+      chain.move(x => Family.normal.log_density((x - mean) / deviation), Bounds {})
+      draw =
+        chain.draw_one(x => Family.normal.log_density((x - mean) / deviation), () => rng.float())
+      scores[at].push((draw - mean) / deviation)
+    }
+  }
+
+  for own in scores {
+    mean = own.sum() / F64(own.size)
+    deviation = (own.sum(z => (z - mean).powi(2)) / F64(own.size)).sqrt()
+    expect mean.abs() <= 0.04 and (deviation - 1.0).abs() <= 0.03
+    expect_fit(:normal, own)
+  }
 }
 
 // A repeatable error of up to 1 in either direction.

@@ -1,6 +1,6 @@
 // Inputs at the edges of what floats can hold.
 
-import ars { Bounds, Envelope, Options }
+import ars { Bounds, Chain, Envelope, Options }
 import random
 
 const infinity = F64.infinity()
@@ -51,6 +51,39 @@ test "whichever part of the envelope is chosen, a draw is where the density has 
     draw = envelope.draw_one(x => peak.at(x), () => first_numbers.pop() else rng.float())
     expect peak.at(draw) > peak.height - 60.0
   }
+}
+
+test "a chain that jumps between peaks of any size has envelopes that enclose each" (seed: u32) {
+  var rng = random.new(seed), chain = Chain.new()
+  digits = each(1.0, 4.0)
+  for _ in 0..5 {
+    peak = any_peak(edit rng, digits)
+    var highest = -infinity
+    chain.move(x => {
+      highest = max(highest, peak.at(x))
+      peak.at(x)
+    }, Bounds {}) catch :no_density(_) {
+      // A steep peak's formula overflows far from it, and then poor hints only meet zeros.
+      expect highest == -infinity
+      continue
+    }
+
+    draws = chain.draw(10, x => peak.at(x), () => rng.float())
+    envelope = try chain.envelope
+    expect envelope.points().all(point => point.value == peak.at(point.x))
+    for draw in draws {
+      expect peak.at(draw) > peak.height - 40.0
+      expect envelope.lower(draw) <= peak.at(draw) <= envelope.upper(draw)
+    }
+  }
+}
+
+test "a chain's jump that only meets zeros is refused, and the next move starts afresh" {
+  var chain = Chain.new()
+  chain.move(x => -(x - 3e11).abs() / 500.0, Bounds {})
+  steep = Peak { x: 0.0, height: 0.0, widths: [0.1, 0.02], powers: [33.0, 33.0] }
+  expect chain.move(x => steep.at(x), Bounds {}) fails :no_density(_)
+  expect chain.move(x => steep.at(x), Bounds {}) succeeds
 }
 
 test "whatever the density returns, draws are in bounds and the figures add up" (

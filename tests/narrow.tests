@@ -1,6 +1,6 @@
 // Densities that are too narrow for floats, and those that are only just wide enough.
 
-import ars { Bounds, Envelope, Options, Rounding, Sample }
+import ars { Bounds, Chain, Envelope, Options, Rounding, Sample }
 import random
 
 fn bell(x: F64) -> F64 { -x * x / 2.0 }
@@ -15,6 +15,12 @@ test "a normal whose deviation is two floats or fewer is refused" {
   deviation = each(1.0, 2.0, 4.0)
   options = each(Options {}, Options { guess: 1e16, scale: deviation })
   expect_too_narrow(x => bell((x - 1e16) / deviation), Bounds {}, options)
+}
+
+test "a chain's curve is refused when it's that narrow, however close the last one was" {
+  var chain = Chain.new(), deviation = each(1.0, 2.0, 4.0)
+  chain.move(x => bell((x - 1e16) / 2000.0), Bounds {})
+  expect chain.move(x => bell((x - 1e16) / deviation), Bounds {}) fails :too_narrow(_)
 }
 
 test "bounds that are four floats apart are refused" {
