@@ -2,7 +2,7 @@
 // give the package a density and random numbers that come from ports, and may be anything or
 // fail.
 
-import ./ars { Bounds, Envelope, Options, Point, Sample }
+import ./ars { Bounds, Chain, Envelope, Options, Point, Sample }
 import ./src/curve { Curve }
 import ./src/density
 import ./src/hull { Hull }
@@ -65,6 +65,47 @@ pub fn draw_one(edit envelope: Envelope) -> F64 {
   }
 
   envelope.draw_one(x => Density.log_at(x), () => Uniform.next())
+}
+
+pub fn move(edit chain: Chain, bounds: Bounds) {
+  claim before Density.log_at(x) { bounds.low < x < bounds.high }
+  claim before Density.log_at(_) { is_unbent() }
+  claim before Density.log_at(_) {
+    Density.log_at.calls.size == density.evaluate.calls.size
+      and Density.log_at.calls.size < (old chain).next_search().max_start_evaluations
+  }
+
+  claim terminates
+
+  chain.move(x => Density.log_at(x), bounds)
+}
+
+pub fn draw_from_chain(edit chain: Chain, count: Size) -> List<F64> {
+  claim before Density.log_at(x) { is_inside_curve(x, old chain) }
+  claim before Density.log_at(_) { is_unbent() }
+  claim before Uniform.next() { (old chain).envelope is not none and is_unbent() }
+  claim if succeeds {
+    result.size == count and every x in result { is_inside_curve(x, old chain) }
+  }
+
+  claim terminates
+
+  chain.draw(count, x => Density.log_at(x), () => Uniform.next())
+}
+
+pub fn draw_one_from_chain(edit chain: Chain) -> F64 {
+  claim before Density.log_at(x) { is_inside_curve(x, old chain) }
+  claim before Density.log_at(_) { is_unbent() }
+  claim before Uniform.next() { (old chain).envelope is not none and is_unbent() }
+  claim if succeeds { is_inside_curve(result, old chain) }
+  claim terminates
+
+  chain.draw_one(x => Density.log_at(x), () => Uniform.next())
+}
+
+// Whether a chain has a curve, and x is strictly inside that curve's bounds.
+spec fn is_inside_curve(x: F64, chain: Chain) -> Bool {
+  chain.envelope is some(present) and present.bounds.low < x < present.bounds.high
 }
 
 // Whether no bend has been found yet.

@@ -24,6 +24,20 @@ pub spec fn Figures.spare_evaluations(self) -> Int {
   (@proposals - @squeezed) - (@evaluations - @start_evaluations)
 }
 
+// Lets a claim be made once for all of the figures.
+internal type Figure = proposals | accepted | rejected | squeezed | evaluations | start_evaluations
+
+internal spec fn Figures.count(self, figure: Figure) -> Int {
+  match figure {
+    :proposals => @proposals
+    :accepted => @accepted
+    :rejected => @rejected
+    :squeezed => @squeezed
+    :evaluations => @evaluations
+    :start_evaluations => @start_evaluations
+  }
+}
+
 internal fn Figures.new(start_evaluations: Size) -> Figures {
   Figures { evaluations: start_evaluations, start_evaluations }
 }
