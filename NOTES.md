@@ -1,7 +1,7 @@
 # Notes
 
 ## Open questions about the spec
-- Is a chain's cost of 5.5 evaluations also meant for a curve that ends in a wall which the bounds don't give? That's a drop to zero density, or sides as steep as those of -x^8. Only places may carry over, so each move has to find the wall again. With zeros on both sides, the start alone needs three points and two zeros. For now such curves are taken to be outside that promise, and cost up to about 7.
+- Is a chain's cost of 5.5 evaluations also meant for a curve that ends in a wall which the bounds don't give? That's a drop to zero density, or sides as steep as those of -x^8. Only places may carry over, so each move has to find the wall again. With zeros on both sides, the start alone needs three points and two zeros. For now such curves are taken to be outside that promise, and cost up to about 6.5.
 
 ## Rules that must always hold
 1. My draws follow my density: the upper envelope is never below it, and the lower one is never above it.

@@ -172,6 +172,18 @@ ships_call "no draws" "true 3 true" '
   is_apart = envelope.lower(x) < envelope.upper(x)
   Console.print("{is_apart} {envelope.points().size} {envelope.figures.acceptance_rate() is none}")'
 
+ships_call chain "[-1.2206, -1.1164, 1.8304] 2 5 11" '
+  var chain = ars.Chain.new()
+  chain.move(x => log_density(x), Bounds {})
+  var draws = chain.draw(2, x => log_density(x), () => uniform(edit rng))
+  chain.move(x => log_density(x - 0.5), Bounds { low: 0.0 })
+  draws.push(chain.draw_one(x => log_density(x - 0.5), () => uniform(edit rng)))
+  own = chain.envelope?.figures.evaluations else 0
+  Console.print("{draws.map(x => x.round_to(4))} {chain.moves} {own} {chain.totals().evaluations}")'
+
+ships "README.md's Gibbs sampler" "x y averages 0.88
+10000 draws of x took 50095 evaluations" "$(example 3)"
+
 ships "README.md's retrying example" 1000 "import random
 import stats/ars { Bounds }
 
