@@ -1,6 +1,6 @@
 // Inputs at the edges of what floats can hold.
 
-import ars { Bounds, Chain, Envelope, Options }
+import ars { Bounds, Chain, Envelope, Options, Problem }
 import random
 
 const infinity = F64.infinity()
@@ -53,29 +53,43 @@ test "whichever part of the envelope is chosen, a draw is where the density has 
   }
 }
 
-test "a chain that jumps between peaks of any size has envelopes that enclose each" (seed: u32) {
+// Returns how many of five jumps between random peaks succeeded.
+fn jump_around(seed: u32, digits: F64) -> Int {
   var rng = random.new(seed), chain = Chain.new()
-  digits = each(1.0, 4.0)
   for _ in 0..5 {
     peak = any_peak(edit rng, digits)
-    var highest = -infinity
+    var values = List<F64>()
     chain.move(x => {
-      highest = max(highest, peak.at(x))
+      values.push(peak.at(x))
       peak.at(x)
-    }, Bounds {}) catch :no_density(_) {
-      // A steep peak's formula overflows far from it, and then poor hints only meet zeros.
-      expect highest == -infinity
+    }, Bounds {}) catch problem {
+      // A steep peak's formula overflows far from it. A jump that lands there can spend its whole
+      // limit on zeros, or nearly all of it, as poor hints do.
+      zeros = values.count(value => value == -infinity)
+      expect values[0] == -infinity and zeros > values.size / 2
+      expect problem
+        == if zeros == values.size { Problem.no_density(zeros) } else { :no_start(2000) }
       continue
     }
 
     draws = chain.draw(10, x => peak.at(x), () => rng.float())
-    envelope = try chain.envelope
+    envelope = chain.envelope else panic("the move succeeded")
     expect envelope.points().all(point => point.value == peak.at(point.x))
     for draw in draws {
       expect peak.at(draw) > peak.height - 40.0
       expect envelope.lower(draw) <= peak.at(draw) <= envelope.upper(draw)
     }
   }
+
+  chain.moves
+}
+
+test "a chain that jumps between peaks of any size has envelopes that enclose each" (seed: u32) {
+  _ = jump_around(seed, each(1.0, 4.0))
+}
+
+test "a chain's jump that lands among zeros may find no density, or run out of evaluations" {
+  expect jump_around(each(1815378602, 3484613219), 4.0) == 4
 }
 
 test "a chain's jump that only meets zeros is refused, and the next move starts afresh" {
