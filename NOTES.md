@@ -1,13 +1,13 @@
 # Notes
 
 ## Open questions about the spec
-- Is a chain's cost of 5.5 evaluations also meant for a curve that ends in a wall which the bounds don't give? That's a drop to zero density, or sides as steep as those of -x^8. Only places may carry over, so each move has to find the wall again. With zeros on both sides, the start alone needs three points and two zeros. For now such curves are taken to be outside that promise, and cost up to about 6.5.
+- How should a proposal count if it's waiting for a failed density when the figures are reset? It was made before the reset, but is decided after it. Counting just its acceptance would break rule 4, and counting it as a new proposal would count it twice. For now it belongs to the time before the reset, as a kept draw does, and only its later evaluations count.
 
 ## Rules that must always hold
 1. My draws follow my density: the upper envelope is never below it, and the lower one is never above it.
 2. I get as many draws as I asked for, all strictly inside my bounds, and my density is never called outside them.
 3. A proposal that the lower envelope accepts costs me no evaluation.
-4. Accepted and rejected proposals add up to those made, even after a failure.
+4. Accepted and rejected proposals add up to those made, even after a failure or a reset.
 5. If evaluated points bend upward beyond rounding, I get those points and no more draws, not even those that the call had already made. A curve that bends only downward is never accused of it.
 6. No evaluation is wasted: each one is kept, even at a coarse peak, and tightens the envelopes, and none loosens them by more than rounding.
 7. Every call ends, with draws or with the reason that there are none.
@@ -15,9 +15,10 @@
 9. A density that's too narrow for floats is refused, and never drawn with the wrong weights.
 10. I can add the package as README.md says, with no error, and release a program that uses any of its calls with no further step, whether or not my density can fail.
 11. Whatever curves a chain had before, each draw follows the present one exactly. The past only changes where the search looks: no value, zero, kept draw or waiting proposal carries over.
-12. A chain's totals match the calls that my density really got, and its accepted and rejected proposals add up to those made, whatever fails.
+12. A chain's totals match the calls that my density really got since the last reset, and its accepted and rejected proposals add up to those made, whatever fails.
 13. If my density fails during a move, repeating the move gives just what I'd have got without the failure.
 14. Rules 1 to 10 also hold for each curve of a chain, and for a program that uses one.
+15. A reset of the figures never fails, and changes no draw and no call of my density or of my random numbers.
 
 ## Other rules
 - "Single-peaked" means that the log bends only downward. A single peak with heavy tails, such as Student's t, is reported as bending upward.
@@ -27,7 +28,7 @@
 - Each proposal takes exactly three random numbers, so the same numbers give the same draws however they're split among calls.
 - A random number of exactly 0 or 1 never chooses a tail that has less than about 1e-16 of the upper envelope's area.
 - A proposal counts as rejected if its evaluation shows a bend, or if it rounds onto a bound.
-- The run of rejections that ends in `stuck` carries on across a failure of the density. After any other failure it starts again.
+- The run of rejections that ends in `stuck` carries on across a failure of the density, even if the figures are then reset. After any other failure it starts again.
 - If `uniform` fails or gives a bad number, those already taken for that proposal are dropped.
 - A bend, an invalid value or `too_wide` stops an envelope for good, and is kept in its `problem`. After a bad random number, `stuck` or a failure of the caller's own, it can still be used. That includes a `Problem` from a density that itself draws.
 - Zero density beyond the outer points narrows the upper envelope and leaves the lower one as it was. Between two points it's a bend. The lowest float counts as zero density, like negative infinity.
@@ -38,3 +39,4 @@
 - Every refusal sends a chain back to its guess and scale, even `invalid_bounds`, which evaluates nothing. `stuck` and a bad random number don't.
 - A curve that has stopped for good stays the chain's present one until the next move, so drawing gives its problem and not `no_curve`.
 - With no curve, even a call for no draws fails.
+- A draw that's kept, or a proposal that's waiting, when the figures are reset adds nothing to the new proposals, accepted or rejected. So more draws can be handed out than the figures show as accepted.
