@@ -36,13 +36,19 @@ pub type Envelope {
   // After the start, only a proposal that wasn't squeezed, or a retry, can cost an evaluation.
   claim @figures.spare_evaluations() + @retries.count >= 0
   claim are_inside(@kept, @bounds)
-  // A waiting proposal counts as rejected, and only the density can decide it.
+  // A waiting proposal counts as rejected, if at all, and only the density can decide it.
   claim if @problem is none and @waiting is some(trial) {
-    @figures.rejected >= 1 and needs_evaluation(trial, @curve)
+    (@figures.rejected >= 1 or not trial.is_counted) and needs_evaluation(trial, @curve)
   }
 
 // A proposal, the height that it's judged by, and how many in a row were rejected before it.
-data Trial { proposal: Proposal, height: F64, run: Int } where 0 <= run < longest_run
+data Trial {
+  proposal: Proposal,
+  height: F64,
+  run: Int,
+  // Whether the figures include it. They don't if they were reset while it was waiting.
+  is_counted: Bool = true,
+} where 0 <= run < longest_run
 
 spec data Tally { count: Int }
 
@@ -84,8 +90,7 @@ pub fn Envelope.draw<E>(
   uniform: fn() -> F64 fails E,
 ) -> List<F64> fails Problem | E {
   claim if succeeds {
-    result.size == count
-      and @figures.accepted == old @figures.accepted + max(count - old @kept.size(), 0)
+    result.size == count and has_counted(self, old self, max(count - old @kept.size(), 0))
   }
 
   // Each draw is handed out or kept, once and in order, just as it was made.
@@ -139,8 +144,7 @@ pub fn Envelope.draw_one<E>(
     succeeds and identical(self, Envelope { ..old self, kept: @kept })
   }
 
-  claim @figures.accepted
-    == old @figures.accepted + if succeeds and old @kept.size() == 0 { 1 } else { 0 }
+  claim has_counted(self, old self, if succeeds and old @kept.size() == 0 { 1 } else { 0 })
   claim identical(@bounds, old @bounds)
   claim evaluate.calls.size == @figures.evaluations - old @figures.evaluations
   claim has_learned(self, old self)
@@ -164,7 +168,7 @@ fn Envelope.draw_new<E>(
 ) -> F64 fails Problem | E {
   proved require @problem is none
   claim if succeeds { @bounds.low < result < @bounds.high }
-  claim @figures.accepted == old @figures.accepted + if succeeds { 1 } else { 0 }
+  claim has_counted(self, old self, if succeeds { 1 } else { 0 })
   claim identical(@bounds, old @bounds) and identical(@kept, old @kept)
   claim evaluate.calls.size == @figures.evaluations - old @figures.evaluations
 
@@ -233,6 +237,14 @@ fn Envelope.draw_new<E>(
   fail Problem.stuck(longest_run)
 }
 
+// Sets all six figures to 0, and changes no later draw. A kept draw or a waiting proposal was made
+// before the reset, so it isn't counted again, though each later call of the density is.
+pub fn Envelope.reset_figures(edit self) {
+  if edit @waiting is some(trial) { trial.is_counted = false }
+  @figures = Figures.new(0)
+  @retries = proof_only(Tally { count: 0 })
+}
+
 // The envelopes' values at x, on the log density's own scale.
 pub fn Envelope.upper(self, x: F64) -> F64 { @hull.upper(x) }
 pub fn Envelope.lower(self, x: F64) -> F64 { @hull.lower(x) }
@@ -273,6 +285,20 @@ spec fn Envelope.waiting_count(self) -> Int {
   if @waiting is none { 0 } else { 1 }
 }
 
+// Whether a proposal from before a reset is still waiting.
+spec fn Envelope.has_uncounted(self) -> Bool { @waiting is some(trial) and not trial.is_counted }
+
+// Whether the figures show this many new draws as accepted. They can only leave one out if a
+// proposal from before a reset has been decided, and drawing never makes another of those.
+spec fn has_counted(now: Envelope, earlier: Envelope, draws: Int) -> Bool {
+  growth = now.figures.accepted - earlier.figures.accepted
+  if now.has_uncounted() {
+    earlier.has_uncounted() and growth == draws
+  } else {
+    growth == draws or (earlier.has_uncounted() and draws >= 1 and growth == draws - 1)
+  }
+}
+
 spec fn needs_evaluation(trial: Trial, curve: Curve) -> Bool {
   curve.support.contains(trial.proposal.x)
     and not reaches(trial.proposal.lower, trial)
@@ -289,7 +315,8 @@ spec fn has_learned(now: Envelope, earlier: Envelope) -> Bool {
 // Counts a proposal unless it's the one that was waiting, and returns whether it's accepted.
 fn Envelope.decide<E>(edit self, trial: Trial, log_density: fn(F64) -> F64 fails E) -> Bool
     fails Problem | E {
-  proved require @problem is none and (@waiting is none or identical(@waiting, some(trial)))
+  proved require @problem is none
+  proved require if @waiting is none { trial.is_counted } else { identical(@waiting, some(trial)) }
 
   spec is_possible = old @curve.support.contains(trial.proposal.x)
   spec is_squeezed = is_possible and reaches(trial.proposal.lower, trial)
@@ -297,7 +324,8 @@ fn Envelope.decide<E>(edit self, trial: Trial, log_density: fn(F64) -> F64 fails
 
   claim @figures.proposals == old @figures.proposals + 1 - (old self).waiting_count()
   claim @retries.count == old @retries.count + (old self).waiting_count()
-  claim @figures.accepted == old @figures.accepted + if succeeds and result { 1 } else { 0 }
+  claim @figures.accepted
+    == old @figures.accepted + if succeeds and result and trial.is_counted { 1 } else { 0 }
   claim every Curve.add returned found { found is none or fails }
   claim if @problem is some(final) { fails Problem(reported) and identical(reported, final) }
   claim if fails Problem(reported) { identical(@problem, some(reported)) }
@@ -337,7 +365,7 @@ fn Envelope.decide<E>(edit self, trial: Trial, log_density: fn(F64) -> F64 fails
 
   value = @curve.known_value(trial.proposal.x) else { @learn(trial, log_density) }
   if not is_under(trial, value) { return false }
-  @figures.count_acceptance()
+  if trial.is_counted { @figures.count_acceptance() }
   true
 }
 
@@ -354,7 +382,8 @@ spec fn reaches(log_value: F64, trial: Trial) -> Bool {
 // Evaluates the density at a new place, and tightens the envelopes. The trial waits until then.
 fn Envelope.learn<E>(edit self, trial: Trial, log_density: fn(F64) -> F64 fails E) -> F64
     fails Problem | E {
-  proved require needs_evaluation(trial, @curve) and @figures.rejected >= 1
+  proved require needs_evaluation(trial, @curve)
+  proved require @figures.rejected >= 1 or not trial.is_counted
   proved require @figures.spare_evaluations() + @retries.count >= 1
 
   // No value is used until it has been checked for a bend.

@@ -1,4 +1,4 @@
-// What an envelope or a chain has done, over all of its calls.
+// What an envelope or a chain has done, over all of its calls since its figures were last reset.
 pub type Figures {
   pub readonly proposals: Size = 0,
   // A draw that's kept after a failure is counted when it's made, and not when it's handed out.
