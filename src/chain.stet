@@ -11,7 +11,7 @@ import ./start { Options }
 pub type Chain {
   // The present curve's envelope. There's none at first, or after a move has failed.
   pub readonly envelope: Envelope? = none,
-  // How many moves have succeeded.
+  // How many moves have succeeded since the figures were last reset.
   pub readonly moves: Size = 0,
   options: Options,
   // What the last curve left for the search. It's kept so that a failed move can be repeated.
@@ -158,12 +158,20 @@ pub fn Chain.draw_one<E>(
   present.draw_one(log_density, uniform)
 }
 
-// The figures of all the curves, including the present one. The calls that a failed move made count
-// as starting evaluations.
+// The figures of all the curves since the last reset, including the present one. The calls that a
+// failed move made count as starting evaluations.
 pub fn Chain.totals(self) -> Figures {
   claim every figure: Figure { result.count(figure) == @total(figure) }
 
   if @envelope is some(present) { @past.plus(present.figures) } else { @past }
+}
+
+// Sets the totals, the moves and the present curve's own figures to 0, as an envelope's
+// `reset_figures` does. It changes no later draw or search.
+pub fn Chain.reset_figures(edit self) {
+  if edit @envelope is some(present) { present.reset_figures() }
+  @past = Figures.new(0)
+  @moves = 0
 }
 
 spec fn Chain.total(self, figure: Figure) -> Int {

@@ -1,6 +1,6 @@
 // Resetting the figures of an envelope or a chain.
 
-import ars { Bounds, Envelope, Figures }
+import ars { Bounds, Chain, Envelope, Figures }
 import random
 
 data TimedOut {}
@@ -142,4 +142,146 @@ test "a reset doesn't hide a run of rejections" {
   envelope.reset_figures()
   expect envelope.draw_one(bell, () => 1.0) fails :stuck(1000)
   expect counts(envelope.figures)[..4] == [500, 0, 500, 0]
+}
+
+fn own_counts(chain: Chain) -> [Int; 6] {
+  counts(chain.envelope?.figures else panic("there's no curve"))
+}
+
+// A chain of normal curves, and all that its user can see of it but the figures.
+data Watched { chain: Chain = Chain.new(), rng: random.Rng, mean: F64 = 0.0, seen: Seen = Seen {} }
+
+data Seen {
+  asked: List<F64> = [],
+  numbers: Int = 0,
+  draws: List<F64> = [],
+  failures: List<Text> = [],
+}
+
+type Behavior = works | times_out | is_invalid
+type Step = move(Mean, Behavior) | draw(u8, Behavior) | draw_one(Behavior)
+
+// A peak's place, in deviations of 0.05 from 1000.
+type Mean = i8
+
+fn normal(x: F64, mean: F64, behavior: Behavior, edit asked: List<F64>) -> F64 {
+  asked.push(x)
+  match behavior {
+    :works => bell((x - mean) / 0.05)
+    :times_out => fail TimedOut {}
+    :is_invalid => F64.nan()
+  }
+}
+
+fn next_number(edit rng: random.Rng, edit numbers: Int) -> F64 {
+  numbers += 1
+  rng.float()
+}
+
+fn Watched.make(edit self, step: Step) {
+  {
+    match step {
+      :move(mean, behavior) => {
+        @mean = 1000.0 + 0.05 * F64(mean)
+        @chain.move(x => normal(x, @mean, behavior, edit @seen.asked), Bounds {})
+      }
+      :draw(count, behavior) => @seen.draws += @chain.draw(
+        count,
+        x => normal(x, @mean, behavior, edit @seen.asked),
+        () => next_number(edit @rng, edit @seen.numbers),
+      )
+      :draw_one(behavior) => @seen.draws.push(
+        @chain.draw_one(
+          x => normal(x, @mean, behavior, edit @seen.asked),
+          () => next_number(edit @rng, edit @seen.numbers),
+        )
+      )
+    }
+  } catch failure {
+    @seen.failures.push("{failure}")
+  }
+}
+
+test "a chain that's reset keeps its curve, and moves just as it would have" (seed: u32) {
+  var reset = Watched { rng: random.new(seed) }
+  reset.make(:move(0, :works))
+  reset.make(:draw_one(:works))
+  var plain = copy reset
+  reset.chain.reset_figures()
+  expect reset.chain.moves == 0 and counts(reset.chain.totals()) == [0; 6]
+  expect own_counts(reset.chain) == [0; 6]
+
+  var move_calls = 0
+  for step in [Step.draw_one(:works), :move(1, :works), :draw_one(:works)] {
+    before = reset.seen.asked.size
+    reset.make(step)
+    plain.make(step)
+    if step is :move(_, _) { move_calls = reset.seen.asked.size - before }
+  }
+
+  expect reset.seen == plain.seen and reset.seen.draws.size == 3
+  expect reset.chain.moves == 1 and reset.chain.totals().accepted == 2
+  expect reset.chain.totals().start_evaluations == move_calls
+  expect plain.chain.moves == 2 and plain.chain.totals().accepted == 3
+}
+
+test "a chain with no curve can be reset, and forgets its failed move's calls" {
+  var chain = Chain.new()
+  expect chain.move(x => x * x / 2.0, Bounds {}) fails :bends_upward(_)
+  chain.reset_figures()
+  expect chain.moves == 0 and counts(chain.totals()) == [0; 6]
+  expect chain.draw_one(_ => panic("evaluated"), () => panic("proposed")) fails :no_curve
+
+  chain.move(bell, Bounds {})
+  expect chain.moves == 1 and counts(chain.totals()) == [0, 0, 0, 0, 3, 3]
+}
+
+// How many proposals this step would accept before it took a random number.
+fn Watched.accepted_with_no_numbers(self, step: Step) -> Int {
+  count: Size = match step {
+    :draw(asked, :works) => asked
+    :draw_one(:works) => 1
+    else => return 0
+  }
+
+  var probe = copy @chain
+  _ = probe.draw(count, x => bell((x - @mean) / 0.05), () => fail TimedOut {}) catch _ {}
+  probe.totals().accepted - @chain.totals().accepted
+}
+
+test "whatever fails, resets change no draw or call, and the totals cover the time since the last" (
+  seed: u32,
+  steps: List<(Bool, Step)>,
+) {
+  var reset = Watched { rng: random.new(seed) }
+  reset.make(:move(0, :works))
+  var plain = copy reset, at_reset = Watched { rng: random.new(seed) }, accepted_late = 0
+  for (is_reset_first, step) in steps {
+    if is_reset_first {
+      reset.chain.reset_figures()
+      expect reset.chain.moves == 0 and counts(reset.chain.totals()) == [0; 6]
+      at_reset = plain
+      accepted_late = 0
+    }
+
+    // Until another random number is taken, only a proposal from before the reset can be accepted.
+    if plain.seen.numbers == at_reset.seen.numbers {
+      accepted_late += plain.accepted_with_no_numbers(step)
+    }
+
+    reset.make(step)
+    plain.make(step)
+    expect reset.seen == plain.seen
+
+    totals = reset.chain.totals()
+    expect reset.chain.moves == plain.chain.moves - at_reset.chain.moves
+    expect 3 * totals.proposals == reset.seen.numbers - at_reset.seen.numbers
+    expect totals.evaluations == reset.seen.asked.size - at_reset.seen.asked.size
+    expect totals.accepted + totals.rejected == totals.proposals
+
+    (now, then) = (plain.chain.totals(), at_reset.chain.totals())
+    expect totals.squeezed == now.squeezed - then.squeezed
+    expect totals.start_evaluations == now.start_evaluations - then.start_evaluations
+    expect totals.accepted == now.accepted - then.accepted - accepted_late
+  }
 }
