@@ -36,19 +36,13 @@ pub type Envelope {
   // After the start, only a proposal that wasn't squeezed, or a retry, can cost an evaluation.
   claim @figures.spare_evaluations() + @retries.count >= 0
   claim are_inside(@kept, @bounds)
-  // A waiting proposal counts as rejected, if at all, and only the density can decide it.
+  // A waiting proposal counts as rejected until a reset, and only the density can decide it.
   claim if @problem is none and @waiting is some(trial) {
-    (@figures.rejected >= 1 or not trial.is_counted) and needs_evaluation(trial, @curve)
+    (@figures.rejected >= 1 or @figures.proposals == 0) and needs_evaluation(trial, @curve)
   }
 
 // A proposal, the height that it's judged by, and how many in a row were rejected before it.
-data Trial {
-  proposal: Proposal,
-  height: F64,
-  run: Int,
-  // Whether the figures include it. They don't if they were reset while it was waiting.
-  is_counted: Bool = true,
-} where 0 <= run < longest_run
+data Trial { proposal: Proposal, height: F64, run: Int } where 0 <= run < longest_run
 
 spec data Tally { count: Int }
 
@@ -240,7 +234,6 @@ fn Envelope.draw_new<E>(
 // Sets all six figures to 0, and changes no later draw. A kept draw or a waiting proposal was made
 // before the reset, so it isn't counted again, though each later call of the density is.
 pub fn Envelope.reset_figures(edit self) {
-  if edit @waiting is some(trial) { trial.is_counted = false }
   @figures = Figures.new(0)
   @retries = proof_only(Tally { count: 0 })
 }
@@ -286,7 +279,7 @@ spec fn Envelope.waiting_count(self) -> Int {
 }
 
 // Whether a proposal from before a reset is still waiting.
-spec fn Envelope.has_uncounted(self) -> Bool { @waiting is some(trial) and not trial.is_counted }
+spec fn Envelope.has_uncounted(self) -> Bool { @waiting is not none and @figures.proposals == 0 }
 
 // Whether the figures show this many new draws as accepted. They can only leave one out if a
 // proposal from before a reset has been decided, and drawing never makes another of those.
@@ -315,17 +308,17 @@ spec fn has_learned(now: Envelope, earlier: Envelope) -> Bool {
 // Counts a proposal unless it's the one that was waiting, and returns whether it's accepted.
 fn Envelope.decide<E>(edit self, trial: Trial, log_density: fn(F64) -> F64 fails E) -> Bool
     fails Problem | E {
-  proved require @problem is none
-  proved require if @waiting is none { trial.is_counted } else { identical(@waiting, some(trial)) }
+  proved require @problem is none and (@waiting is none or identical(@waiting, some(trial)))
 
   spec is_possible = old @curve.support.contains(trial.proposal.x)
   spec is_squeezed = is_possible and reaches(trial.proposal.lower, trial)
   spec known = (old @curve).known_value(trial.proposal.x)
+  spec is_counted = not (old self).has_uncounted()
 
   claim @figures.proposals == old @figures.proposals + 1 - (old self).waiting_count()
   claim @retries.count == old @retries.count + (old self).waiting_count()
   claim @figures.accepted
-    == old @figures.accepted + if succeeds and result and trial.is_counted { 1 } else { 0 }
+    == old @figures.accepted + if succeeds and result and is_counted { 1 } else { 0 }
   claim every Curve.add returned found { found is none or fails }
   claim if @problem is some(final) { fails Problem(reported) and identical(reported, final) }
   claim if fails Problem(reported) { identical(@problem, some(reported)) }
@@ -365,7 +358,9 @@ fn Envelope.decide<E>(edit self, trial: Trial, log_density: fn(F64) -> F64 fails
 
   value = @curve.known_value(trial.proposal.x) else { @learn(trial, log_density) }
   if not is_under(trial, value) { return false }
-  if trial.is_counted { @figures.count_acceptance() }
+
+  // So far it counts as rejected, unless it waited through a reset and isn't in the figures at all.
+  if @figures.rejected >= 1 { @figures.count_acceptance() }
   true
 }
 
@@ -383,7 +378,7 @@ spec fn reaches(log_value: F64, trial: Trial) -> Bool {
 fn Envelope.learn<E>(edit self, trial: Trial, log_density: fn(F64) -> F64 fails E) -> F64
     fails Problem | E {
   proved require needs_evaluation(trial, @curve)
-  proved require @figures.rejected >= 1 or not trial.is_counted
+  proved require @figures.rejected >= 1 or @figures.proposals == 0
   proved require @figures.spare_evaluations() + @retries.count >= 1
 
   // No value is used until it has been checked for a bend.
