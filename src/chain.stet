@@ -169,6 +169,18 @@ pub fn Chain.totals(self) -> Figures {
 // Sets the totals, the moves and the present curve's own figures to 0, as an envelope's
 // `reset_figures` does. It changes no later draw or search.
 pub fn Chain.reset_figures(edit self) {
+  claim @moves == 0 and every figure: Figure { @total(figure) == 0 }
+  claim never panics
+
+  // It keeps its curve, and its next move looks just where it would have.
+  claim match old @envelope {
+    some(earlier) => @envelope is some(now) and now.is_same_but_for_figures(earlier)
+    none => @envelope is none
+  }
+
+  claim identical(@next_search(), (old self).next_search())
+  claim identical(self, Chain { ..old self, envelope: @envelope, moves: @moves, past: @past })
+
   if edit @envelope is some(present) { present.reset_figures() }
   @past = Figures.new(0)
   @moves = 0

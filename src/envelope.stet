@@ -3,7 +3,7 @@
 import ./bounds { Bounds }
 import ./curve { Curve }
 import ./density { evaluate, is_within_reach, was_evaluated }
-import ./figures { Figures }
+import ./figures { Figure, Figures }
 import ./hints { Hints }
 import ./hull { Hull, Proposal }
 import ./point { Point }
@@ -234,6 +234,13 @@ fn Envelope.draw_new<E>(
 // Sets all six figures to 0, and changes no later draw. A kept draw or a waiting proposal was made
 // before the reset, so it isn't counted again, though each later call of the density is.
 pub fn Envelope.reset_figures(edit self) {
+  claim every figure: Figure { @figures.count(figure) == 0 }
+  claim @is_same_but_for_figures(old self)
+  claim never panics
+
+  // An earlier retry can't excuse a later evaluation.
+  claim @retries.count == 0
+
   @figures = Figures.new(0)
   @retries = proof_only(Tally { count: 0 })
 }
@@ -257,6 +264,11 @@ spec fn is_final(problem: Problem) -> Bool {
 
 // Whether the envelopes rest on this evaluated point.
 pub spec fn Envelope.knows(self, point: Point) -> Bool { @curve.knows(point) }
+
+// Whether two envelopes differ only in what they've counted.
+internal spec fn Envelope.is_same_but_for_figures(self, other: Envelope) -> Bool {
+  identical(self, Envelope { ..other, figures: @figures, retries: @retries })
+}
 
 // Whether these are the draws that an envelope had kept, and then all that it has made since.
 spec fn are_the_draws(draws: [F64], earlier: Envelope) -> Bool {
