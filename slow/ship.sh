@@ -181,6 +181,23 @@ ships_call chain "[-1.2206, -1.1164, 1.8304] 2 5 11" '
   own = chain.envelope?.figures.evaluations else 0
   Console.print("{draws.map(x => x.round_to(4))} {chain.moves} {own} {chain.totals().evaluations}")'
 
+ships_call reset "-1.1164 1 0
+-1.1164 0 1" '
+  var warmed = ars.Envelope.new(x => log_density(x), Bounds {}), again = copy rng
+  _ = warmed.draw_one(x => log_density(x), () => uniform(edit rng))
+  warmed.reset_figures()
+  later = warmed.draw_one(x => log_density(x), () => uniform(edit rng))
+  Console.print("{later.round_to(4)} {warmed.figures.accepted} {warmed.figures.start_evaluations}")
+
+  var settled = ars.Chain.new()
+  settled.move(x => log_density(x), Bounds {})
+  _ = settled.draw(1, x => log_density(x), () => uniform(edit again))
+  settled.reset_figures()
+  next = settled.draw_one(x => log_density(x), () => uniform(edit again))
+  Console.print("{next.round_to(4)} {settled.moves} {settled.totals().accepted}")'
+
+ships "README.md's warm-up" "2000 settled draws took 9642 evaluations" "$(example 4)"
+
 ships "README.md's Gibbs sampler" "x y averages 0.88
 10000 draws of x took 50095 evaluations" "$(example 3)"
 
