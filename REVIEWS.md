@@ -27,3 +27,32 @@ README.md warns of the rest, and the tickets accept all but the floor. Each was 
 - A reset with a proposal waiting, a density that fails with a `Problem`, one that itself calls `sample`, and a list of chains in a released program.
 - F32 values, large constant terms, bounds that are very close or NaN, and curves that never fall away or that bend upward.
 - `slow/ship.sh`, which passed in 35 minutes on the busy machine.
+
+## 2027-01-08, of c08e1e9 (a second review)
+
+### Bug: a sum over many tied observations is accused of bending upward
+- **Input.** The usual likelihood for a median, over a million ratings from 1 to 5, with the default options:
+  ```stet
+  fn log_density(x: F64) -> F64 {
+    var total = 0.0
+    for i in 0..1_000_000 { total -= (F64(i % 5 + 1) - x).abs() }
+    total
+  }
+  ```
+  With `rng = random.new(0)`, call `sample(1000, log_density, Bounds {}, () => rng.float())`.
+- **Right answer.** 1,000 draws close to 3. Every term bends only downward, and by rule 5 of NOTES.md such a curve is never accused. README.md does warn of inexact formulas, but `stet doc ars.Rounding` tells users that "the defaults cover a sum of about a million terms".
+- **What it did.** It gave no draws, and failed with "the log density bends upward: (2.9999940076632803, -1200001.1984712034) is below the line from (2.9999847412109375, -1200003.0517578125) to (2.9999976574145353, -1200000.4685180534)". Of the seeds 0 to 99, 89 fail with a bend, in a released program too.
+- **A tenth of the terms is enough.** With `i % 2` as the data, a single draw fails for 6 of those seeds at 100,000 terms, and for 33 at 200,000.
+- **A smooth curve meets it too,** with its peak on a bound. A million terms of `-(F64(i % 2) + x).powi(2) / 2.0`, with a low bound of 0, fail for 97 of the seeds, in 1,000 draws.
+- **Where it stops.** No sum of distances failed at 80,000 terms or fewer, on data with no ties, or with `relative: 1e-10`. It's a false refusal, and no wrong draw was seen. The owner said in an earlier ticket (600e972) that the default rounding stays, so changing that is for the owner to decide.
+
+### The gate passes
+On a clean clone and an idle machine, with the same stet 20270105-b000e3838, `.ci/run` passed in 13 minutes and changed no file. So the failure of `stet prove --thorough` above didn't recur. Plain `stet prove` wasn't tried again. The claims at src/envelope.stet:115 and :165 are proved "only by the longer search". The first `stet add` took 8 minutes, beside other jobs, and later ones a second or less.
+
+### Tried, with no other bug found
+- 166,600 starts and their draws, for 14 shapes at round places and widths, so that points tie or land exactly on peaks, corners and walls. Bounds included the largest floats, and scales were up to 1e20 times off. No draw was far out, and the envelopes enclosed each curve. The only refusals were 774 of `no_density`, with no hints, and 7 bends on walls so steep that the formula's own error was beyond `rounding`.
+- Six exact distributions, by ten million draws from one envelope, 500,000 first draws, and 500,000 from a chain with `absolute: 0.2`. Each matched, also in its outer 100 draws on each side, and no draw was correlated with the last.
+- Guesses one float from a bound, scales from 5e-324 to 1e308, a bound of -0, normals cut off up to 100,000 deviations out, the largest limit on evaluations, terms of 1e8 that cancel, and `upper` and `lower` at infinity and NaN. Only absurd options gave a wrong reason: a standard normal is `too_wide` with a scale of 1e308, and `too_narrow` with `relative: 2.0`.
+- A chain's cost on 640 series of lopsided or cut-off curves. It passed 5.5 only beside a wall, as README.md allows. The worst was 6.65, for `x / 99 - e^x` sliding by a deviation each time, a little over README.md's 6.5.
+- Chains, and copies of one envelope, in tasks that run at once. With two kinds of failure, retries and resets, a chain gave the same draws as with none.
+- Releasing eight programs that `slow/ship.sh` doesn't have, in projects that add the package. One was test/long_search.stet, whose proof failed in the review above. Each took one to five minutes.
