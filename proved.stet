@@ -6,6 +6,7 @@ import ./ars { Bounds, Chain, Envelope, Options, Point, Sample }
 import ./src/curve { Curve }
 import ./src/density
 import ./src/hull { Hull }
+import ./src/line { Segment }
 
 pub data Unavailable {}
 
@@ -55,14 +56,19 @@ pub fn draw_one(edit envelope: Envelope) -> F64 {
   claim before Uniform.next() { is_unbent() }
   claim terminates
 
-  // A new proposal gets the latest three numbers, as they came: two to place it, and its height.
+  // A new proposal gets the latest three numbers: two to place it, and its height.
   claim before Hull.propose(_, which_piece, how_far) {
     is_recent(which_piece, 3) and is_recent(how_far, 2)
   }
 
+  // The height is never under 2^-53, which would accept a place where there's almost no density.
   claim before Envelope.decide(_, trial, _) {
-    Hull.propose never called or is_recent(trial.height, 1)
+    Hull.propose never called
+      or (last Uniform.next() returned third and trial.height == max(third, F64.epsilon() / 2.0))
   }
+
+  // No place is asked for with all of a piece's area behind it, since that can be any way out.
+  claim before Segment.place(_, share) { 0.0 <= share < 1.0 }
 
   envelope.draw_one(x => Density.log_at(x), () => Uniform.next())
 }

@@ -1,6 +1,7 @@
 // Random numbers at the ends of their range, which are 0 and 1.
 
-import ars { Bounds, Chain, Envelope, Options }
+import ars { Bounds, Chain, Envelope, Figures, Options }
+import random
 
 data TimedOut {}
 
@@ -8,7 +9,7 @@ fn bell(x: F64) -> F64 { -x * x / 2.0 }
 fn spike(x: F64) -> F64 { -1000.0 * x.abs() }
 
 // A draw to four decimals, and the proposals and evaluations so far.
-fn summary(draw: F64, figures: ars.Figures) -> (F64, Int, Int) {
+fn summary(draw: F64, figures: Figures) -> (F64, Int, Int) {
   (draw.round_to(4), figures.proposals, figures.evaluations)
 }
 
@@ -57,4 +58,121 @@ test "a third number of 0 is still under the lower envelope" {
   found = ars.sample(1, bell, Bounds {}, () => numbers.pop_front() else panic("proposed"))
   expect summary(found.draws[0], found.envelope.figures) == (1.2402, 1, 3)
   expect found.envelope.figures.squeezed == 1
+}
+
+const margin = 2.0.powi(-53)
+
+// The search is given no hints, so it leaves pieces of the envelope that reach far from the peak.
+data Peak { x: F64, width: F64, power: F64, bounds: Bounds }
+
+fn Peak.at(self, x: F64) -> F64 { -((x - @x).abs() / @width).pow(@power) }
+
+fn any_peak(edit rng: random.Rng) -> Peak {
+  width = 10.0.pow(9.0 * rng.float() - 6.0)
+  x = if rng.chance(0.5) { 0.0 } else { 60.0 * rng.float() - 30.0 }
+  ranges = [Bounds {}, Bounds { low: x }, Bounds { high: x + 500.0 * width }]
+  Peak { x, width, power: 1.0 + F64(rng.below(3)) / 2.0, bounds: ranges[rng.below(3)] }
+}
+
+data OutOfNumbers {}
+
+// The log density at the place that these numbers propose, if they also accept it.
+fn Peak.accepted_value(self, start: Envelope, numbers: [F64]) -> F64? {
+  var envelope = copy start, left = numbers.reversed()
+  draw = envelope.draw_one(
+    x => @at(x),
+    () => left.pop() else fail OutOfNumbers {},
+  ) catch OutOfNumbers(_) {
+    return none
+  }
+
+  @at(draw)
+}
+
+test "wherever 0 or 1 comes, it reaches no further than a number 2^-53 from that end" (seed: u32) {
+  var rng = random.new(seed)
+  peak = any_peak(edit rng)
+  start = Envelope.new(x => peak.at(x), peak.bounds)
+  for which_piece in [0.0, rng.float(), 1.0] {
+    for how_far in [0.0, rng.float(), 1.0] {
+      for height in [0.0, rng.float(), 1.0] {
+        numbers = [which_piece, how_far, height]
+        value = peak.accepted_value(start, numbers) else continue
+        inner = peak.accepted_value(start, numbers.map(each => each.clamp(margin, 1.0 - margin)))
+
+        // Second numbers of 0 and 2^-53 give places that may round to neighboring floats.
+        expect inner is some(limit) and value > limit - 1e-6
+      }
+    }
+  }
+}
+
+test "one 0 or 1 among ordinary numbers only gives a draw where the density has weight" (
+  seed: u32,
+) {
+  var rng = random.new(seed)
+  peak = any_peak(edit rng)
+  var numbers = List.filled_by(3, _ => 0.001 + 0.998 * rng.float())
+  numbers[each(0..3)] = each(0.0, 1.0)
+  start = Envelope.new(x => peak.at(x), peak.bounds)
+  if peak.accepted_value(start, numbers) is some(value) { expect value > -60.0 }
+}
+
+type Way = envelope_draw | envelope_draw_one | chain_draw | chain_draw_one
+
+// Makes ten draws from numbers that begin with these. The density fails on every second call.
+fn Way.draw_with_retries(self, peak: Peak, first_numbers: [F64]) -> (List<F64>, Figures) {
+  var envelope = Envelope.new(x => peak.at(x), peak.bounds), chain = Chain.new()
+  chain.move(x => peak.at(x), peak.bounds)
+
+  var density = Flaky { peak }, numbers = Numbers.new(first_numbers), draws = List<F64>()
+  while draws.size < 10 {
+    made: List<F64> = {
+      match self {
+        :envelope_draw => envelope.draw(10, x => density.at(x), () => numbers.next())
+        :envelope_draw_one => [envelope.draw_one(x => density.at(x), () => numbers.next())]
+        :chain_draw => chain.draw(10, x => density.at(x), () => numbers.next())
+        :chain_draw_one => [chain.draw_one(x => density.at(x), () => numbers.next())]
+      }
+    } catch TimedOut(_) {
+      continue
+    }
+
+    draws += made
+  }
+
+  (draws, if self is :chain_draw | :chain_draw_one { chain.totals() } else { envelope.figures })
+}
+
+data Flaky { peak: Peak, calls: Int = 0 }
+
+fn Flaky.at(edit self, x: F64) -> F64 {
+  @calls += 1
+  if @calls % 2 == 1 { fail TimedOut {} }
+  @peak.at(x)
+}
+
+data Numbers { first: List<F64>, rest: random.Rng }
+
+fn Numbers.new(first: [F64]) -> Numbers { Numbers { first: first.reversed(), rest: random.new(1) } }
+fn Numbers.next(edit self) -> F64 { @first.pop() else @rest.float() }
+
+test "every way of drawing takes a second 1 as the float below it, and a tiny third as 2^-53" (
+  seed: u32,
+) {
+  var rng = random.new(seed), given = List<F64>(), meant = List<F64>()
+  peak = any_peak(edit rng)
+  for _ in 0..10 {
+    var three = List.filled_by(3, _ => rng.float())
+    if rng.chance(0.4) { three[1] = 1.0 }
+    if rng.chance(0.4) { three[2] = [0.0, 1e-300, margin * rng.float()][rng.below(3)] }
+    given += three
+    meant += [three[0], min(three[1], 1.0.nextafter(0.0)), max(three[2], margin)]
+  }
+
+  var numbers = Numbers.new(given)
+  sampled = ars.sample(10, x => peak.at(x), peak.bounds, () => numbers.next())
+  way = each(Way.all)
+  expected = way.draw_with_retries(peak, meant)
+  expect way.draw_with_retries(peak, given) == expected and sampled.draws == expected.0
 }
