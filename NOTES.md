@@ -19,6 +19,8 @@
 13. If my density fails during a move, repeating the move gives just what I'd have got without the failure.
 14. Rules 1 to 10 also hold for each curve of a chain, and for a program that uses one.
 15. A reset of the figures never fails, and changes no draw and no call of my density or of my random numbers.
+16. Wherever a random number of 0 or 1 comes, it reaches no further into a tail than one that's 2^-53 from that end.
+17. The same random numbers give the same draws and figures in every version, unless a proposal's second number is 1 or its third is under 2^-53.
 
 ## Other rules
 - "Single-peaked" means that the log bends only downward. A single peak with heavy tails, such as Student's t, is reported as bending upward.
@@ -26,7 +28,6 @@
 - The search ends with `too_narrow` as soon as overflowing slopes are sure to keep it from finishing. If it reaches its limit, the reason is `too_narrow` and not `no_start` when its points show a width of about 1e-307 or less.
 - If the density is zero at the guess, the search tries places on both sides. They're spaced by `scale`, by the distance to a finite bound, or by each in turn if that bound is more than a scale away.
 - Each proposal takes exactly three random numbers, so the same numbers give the same draws however they're split among calls.
-- A random number of exactly 0 or 1 never chooses a tail that has less than about 1e-16 of the upper envelope's area.
 - A proposal counts as rejected if its evaluation shows a bend, or if it rounds onto a bound.
 - The run of rejections that ends in `stuck` carries on across a failure of the density, even if the figures are then reset. After any other failure it starts again.
 - If `uniform` fails or gives a bad number, those already taken for that proposal are dropped.

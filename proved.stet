@@ -67,7 +67,7 @@ pub fn draw_one(edit envelope: Envelope) -> F64 {
       or (last Uniform.next() returned third and trial.height == max(third, F64.epsilon() / 2.0))
   }
 
-  // No place is asked for with all of a piece's area behind it, since that can be any way out.
+  // No place is asked for with all of a piece's area behind it, which could be far down a tail.
   claim before Segment.place(_, share) { 0.0 <= share < 1.0 }
 
   envelope.draw_one(x => Density.log_at(x), () => Uniform.next())

@@ -5,7 +5,7 @@ import ./curve { Curve }
 import ./density { evaluate, is_within_reach, was_evaluated }
 import ./figures { Figure, Figures }
 import ./hints { Hints }
-import ./hull { Hull, Proposal }
+import ./hull { Hull, Proposal, least_share }
 import ./point { Point }
 import ./problem { Problem }
 import ./queue { Queue }
@@ -221,7 +221,9 @@ fn Envelope.draw_new<E>(
     trial = @waiting else {
       which_piece = next_random(uniform)
       how_far = next_random(uniform)
-      height = next_random(uniform)
+
+      // A height of 0 would accept any place, however little density it has.
+      height = max(next_random(uniform), least_share)
       Trial { proposal: @hull.propose(which_piece, how_far), height, run }
     }
 

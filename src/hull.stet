@@ -28,8 +28,8 @@ pub type Hull {
 // Nothing holds the curve up beyond its outer knots.
 const no_floor = Line { x: 0.0, y: -infinity, slope: 0.0 }
 
-// The gap between 1 and the float below it.
-const least_share = F64.epsilon() / 2.0
+// The gap between 1 and the float below it, which is 2^-53.
+pub const least_share = F64.epsilon() / 2.0
 
 pub fn Hull.of(curve: Curve) -> Hull {
   claim every piece in result.pieces { curve.is_unexplored(piece.gap) }
@@ -56,7 +56,9 @@ pub fn Hull.propose(self, which_piece: F64, how_far: F64) -> Proposal {
   // Exactly 0 or 1 would choose an outermost piece, which may be far beyond all of the area.
   chosen = which_piece.clamp(least_share, 1.0 - least_share)
   piece = @pieces[@shares_before.partition_point(share => share <= chosen)]
-  x = piece.upper.place(how_far)
+
+  // Exactly 1 would give the piece's lower end, however far the envelope has fallen by then.
+  x = piece.upper.place(min(how_far, 1.0 - least_share))
   Proposal { x, upper: piece.upper.line.at(x), lower: piece.lower.at(x) }
 }
 

@@ -138,7 +138,8 @@ test "a proposal from before a reset isn't counted as rejected, and the next to 
 test "a reset doesn't hide a run of rejections" {
   // A height of 1 is never accepted. Only the 500th proposal needs an evaluation.
   var envelope = Envelope.new(bell, Bounds {})
-  interrupt(edit envelope, List.filled(3 * 499, 1.0) + [0.5, 0.5, 1.0])
+  on_a_point = List.filled_by(3 * 499, at => [1.0, 0.0, 1.0][at % 3])
+  interrupt(edit envelope, on_a_point + [0.5, 0.5, 1.0])
   envelope.reset_figures()
   expect envelope.draw_one(bell, () => 1.0) fails :stuck(1000)
   expect counts(envelope.figures)[..4] == [500, 0, 500, 0]

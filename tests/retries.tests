@@ -196,12 +196,14 @@ test "draws are also kept when the random numbers fail, are invalid or get stuck
 
 test "a failure of the density doesn't hide a run of rejections" {
   // A height of 1 is never accepted. Only the 500th proposal needs an evaluation.
-  var numbers = Deque.of(List.filled(3 * 499, 1.0) + [0.5, 0.5, 1.0])
+  on_a_point = List.filled_by(3 * 499, at => [1.0, 0.0, 1.0][at % 3])
+  var numbers = Deque.of(on_a_point + [0.5, 0.5, 1.0])
   var envelope = Envelope.new(bell, Bounds {})
   expect envelope.draw_one(
     _ => fail TimedOut {},
     () => numbers.pop_front() else panic("proposed"),
   ) fails TimedOut {}
+  expect counts(envelope) == [500, 0, 500, 0]
   expect envelope.draw_one(bell, () => 1.0) fails :stuck(1000)
   expect counts(envelope) == [1000, 0, 1000, 0]
 }
