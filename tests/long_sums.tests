@@ -8,19 +8,14 @@ const advice =
 
 const advised = Options { rounding: Rounding { relative: 1e-10 } }
 
-fn thousand_draws(
-  log_density: fn(F64) -> F64,
-  bounds: Bounds,
-  options: Options,
-  seed: u32 = 0,
-) -> List<F64> {
-  var rng = random.new(seed)
+fn thousand_draws(log_density: fn(F64) -> F64, bounds: Bounds, options: Options) -> List<F64> {
+  var rng = random.new(0)
   ars.sample(1000, log_density, bounds, () => rng.float(), options).draws
 }
 
 // Why the default options give no draws, if they don't.
-fn refusal(log_density: fn(F64) -> F64, bounds: Bounds, seed: u32 = 0) -> Problem? {
-  _ = thousand_draws(log_density, bounds, Options {}, seed) catch problem { return problem }
+fn refusal(log_density: fn(F64) -> F64, bounds: Bounds) -> Problem? {
+  _ = thousand_draws(log_density, bounds, Options {}) catch problem { return problem }
   none
 }
 
@@ -64,4 +59,42 @@ test "a curve that plainly bends upward gets no advice" {
   problem = refusal(x => x * x / 2.0, Bounds {}) else panic("no refusal")
   expect "{problem}"
     == "the log density bends upward: (-1, 0.5) is below the line from (-3, 4.5) to (0, 0)"
+}
+
+// One constant term, and then distances or their squares from data that has only a few values.
+data TiedSum { terms: Int, constant: F64, values: List<F64>, is_squared: Bool, bounds: Bounds }
+
+fn TiedSum.at(self, x: F64) -> F64 {
+  var total = -@constant
+  for i in 1..@terms {
+    distance = (@values[i % @values.size] - x).abs()
+    total -= if @is_squared { distance * distance } else { distance }
+  }
+
+  total
+}
+
+// Errors add up most after a large power of two, where every addition can be off by 2^-53 of it.
+fn any_sum(seed: u32, terms: Int) -> TiedSum {
+  var rng = random.new(seed)
+  TiedSum {
+    terms,
+    constant: if rng.chance(0.5) { 0.0 } else { 2.0.powi(rng.below(31)) },
+    values: List.filled_by(1 + rng.below(5), _ => F64(rng.below(50)) / 10.0),
+    is_squared: rng.chance(0.5),
+    bounds: if rng.chance(0.5) { Bounds {} } else { Bounds { low: 3.0 } },
+  }
+}
+
+test "a sum of nine thousand tied terms is drawn with the default rounding" {
+  sum = any_sum(u32(each(0..300)), 9000)
+  expect refusal(x => sum.at(x), sum.bounds) is none
+}
+
+test "a longer sum of tied terms is only refused with advice, which then works" {
+  set_time_limit(120s)
+  sum = any_sum(u32(each(0..16)), each(30_000, 200_000, 1_000_000))
+  problem = refusal(x => sum.at(x), sum.bounds) else return
+  expect problem is :bends_upward(_) and "{problem}".ends_with(advice)
+  expect thousand_draws(x => sum.at(x), sum.bounds, advised) succeeds
 }
