@@ -1,14 +1,14 @@
 # Notes
 
 ## Open questions about the spec
-- How should a proposal count if it's waiting for a failed density when the figures are reset? It was made before the reset, but is decided after it. Counting just its acceptance would break rule 4, and counting it as a new proposal would count it twice. For now it belongs to the time before the reset, as a kept draw does, and only its later evaluations count.
+- Should the advice on rounding reach a little past 1e-10? A million additions can be off by 1.11e-10, if all round the same way and the total is just over a power of two. So rule 18 is only sure up to about 900,000 terms. For example, start from -2^30 and subtract |0.3 - x| a million times. The defaults refuse that with the advice, but `relative: 1e-10` refuses it too, with none, and 2e-10 draws it. For now the limit is 1e-10, since the owner asked that every other bend's sentence stay as it is.
 
 ## Rules that must always hold
 1. My draws follow my density: the upper envelope is never below it, and the lower one is never above it.
 2. I get as many draws as I asked for, all strictly inside my bounds, and my density is never called outside them.
 3. A proposal that the lower envelope accepts costs me no evaluation.
 4. Accepted and rejected proposals add up to those made, even after a failure or a reset.
-5. If evaluated points bend upward beyond rounding, I get those points and no more draws, not even those that the call had already made. A curve that bends only downward is never accused of it.
+5. If evaluated points bend upward beyond rounding, I get those points and no more draws, not even those that the call had already made. A curve that bends only downward is never accused of it, so long as its values are within the rounding.
 6. No evaluation is wasted: each one is kept, even at a coarse peak, and tightens the envelopes, and none loosens them by more than rounding.
 7. Every call ends, with draws or with the reason that there are none.
 8. However often my density fails, the draws that one envelope hands me, joined in order, are exactly those that the same random numbers give when it never fails.
@@ -21,6 +21,7 @@
 15. A reset of the figures never fails, and changes no draw and no call of my density or of my random numbers.
 16. Wherever a random number of 0 or 1 comes, it reaches no further into a tail than one that's 2^-53 from that end.
 17. The same random numbers give the same draws and figures in every version, unless a proposal's second number is 1 or its third is under 2^-53.
+18. If my curve bends only downward, and is a sum of up to a million accurate terms of one sign, I'm never told of a bend without being told to try more rounding. See the open question.
 
 ## Other rules
 - "Single-peaked" means that the log bends only downward. A single peak with heavy tails, such as Student's t, is reported as bending upward.
@@ -40,4 +41,4 @@
 - Every refusal sends a chain back to its guess and scale, even `invalid_bounds`, which evaluates nothing. `stuck` and a bad random number don't.
 - A curve that has stopped for good stays the chain's present one until the next move, so drawing gives its problem and not `no_curve`.
 - With no curve, even a call for no draws fails.
-- A draw that's kept, or a proposal that's waiting, when the figures are reset adds nothing to the new proposals, accepted or rejected. So more draws can be handed out than the figures show as accepted.
+- A draw that's kept, or a proposal that's waiting, when the figures are reset belongs to the time before, and only its later evaluations count. So more draws can be handed out than the figures show as accepted.

@@ -7,8 +7,9 @@ pub data Point { x: F64, value: F64 }
 // by more than rounding can explain.
 pub data Bend { left: Point, middle: Point, right: Point }
 
-// A computed value may be off by `absolute + relative * value.abs()`. The defaults cover a sum of
-// about a million terms, and terms of up to about ten million that cancel.
+// A computed value may be off by `absolute + relative * value.abs()`. For terms of one sign, tied
+// or not, the defaults cover a sum of about ten thousand, and `relative: 1e-10` about a million.
+// The defaults also cover a few terms that cancel, of sizes up to about ten million.
 pub data Rounding { absolute: F64 = 1e-8, relative: F64 = 1e-12 }
 
 // Working out a slope or a point on a line rounds too, even if the caller's values are exact.
@@ -24,7 +25,7 @@ internal fn Rounding.bottom(self, point: Point) -> F64 { point.value - @allowanc
 
 // Whether the curve has to leave the middle point on a steeper climb than it can have arrived on,
 // or the density is zero there. The outer points have finite values.
-internal spec fn Rounding.shows_bend(self, left: Point, middle: Point, right: Point) -> Bool {
+internal fn Rounding.shows_bend(self, left: Point, middle: Point, right: Point) -> Bool {
   left.x < middle.x < right.x
     and (middle.value == -F64.infinity() or @rise(left, middle) < -@rise(right, middle))
 }

@@ -1,5 +1,5 @@
 import ./bounds { Bounds }
-import ./point { Bend, Point }
+import ./point { Bend, Point, Rounding }
 
 // Why there are no draws.
 pub type Problem =
@@ -21,7 +21,7 @@ Problem is Shown {
     match self {
       :bends_upward(bend) =>
         "the log density bends upward: {pair(bend.middle)} is below the line from "
-          + "{pair(bend.left)} to {pair(bend.right)}"
+          + "{pair(bend.left)} to {pair(bend.right)}{rounding_advice(bend)}"
       :invalid_value(point) => "the log density is {point.value} at {point.x}"
       :invalid_bounds(bounds) =>
         "the low bound, {bounds.low}, isn't below the high one, {bounds.high}"
@@ -41,6 +41,13 @@ Problem is Shown {
       :no_curve => "there's no curve to draw from until a move of the chain succeeds"
     }
   }
+}
+
+// The values can't show whether so slight a bend is real, so the caller has to choose.
+fn rounding_advice(bend: Bend) -> Text {
+  long_sum = Rounding { relative: 1e-10 }
+  if long_sum.shows_bend(bend.left, bend.middle, bend.right) { return "" }
+  "; rounding in a long sum may explain it: try Rounding \{ relative: 1e-10 } in the options"
 }
 
 fn pair(point: Point) -> Text { "({point.x}, {point.value})" }

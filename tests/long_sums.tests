@@ -98,3 +98,19 @@ test "a longer sum of tied terms is only refused with advice, which then works" 
   expect problem is :bends_upward(_) and "{problem}".ends_with(advice)
   expect thousand_draws(x => sum.at(x), sum.bounds, advised) succeeds
 }
+
+// This is NOTES.md's open question.
+test "a million additions that all round the same way can need more than the advised rounding" {
+  sum = TiedSum {
+    terms: 1_000_000,
+    constant: 2.0.powi(30),
+    values: [0.3],
+    is_squared: false,
+    bounds: Bounds {},
+  }
+
+  expect refusal(x => sum.at(x), sum.bounds) is some(problem) and "{problem}".ends_with(advice)
+  expect thousand_draws(x => sum.at(x), sum.bounds, advised) fails :bends_upward(_)
+  doubled = Options { rounding: Rounding { relative: 2e-10 } }
+  expect thousand_draws(x => sum.at(x), sum.bounds, doubled) succeeds
+}
