@@ -102,7 +102,8 @@ pub fn Envelope.draw<E>(
   claim if @problem is some(final) { fails Problem(reported) and identical(reported, final) }
   claim if old @problem is not none { identical(self, old self) }
   claim evaluate.calls.size == @figures.evaluations - old @figures.evaluations
-  claim has_learned(self, old self)
+  claim remembers(self, old self)
+  claim has_learned(self)
   claim every Curve.add returned found {
     if found is some(bend) { identical(@problem, some(:bends_upward(bend))) }
   }
@@ -111,7 +112,9 @@ pub fn Envelope.draw<E>(
 
   if @problem is some(problem) { fail problem }
   for _ in @kept.size()..count {
-    invariant has_learned(self, old self)
+    invariant remembers(self, old self)
+    invariant has_learned(self)
+    invariant not Envelope.draw_new failed
     invariant are_the_draws(@kept.items(), old self)
 
     // The laws in proved.stet rest on these, here and in `draw_new`. They aren't always guessed.
@@ -120,6 +123,11 @@ pub fn Envelope.draw<E>(
     invariant identical(@bounds, old @bounds) and @bounds.covers(@curve.support)
 
     x = @draw_new(log_density, uniform)
+
+    // The new draw is the latest call's, and goes right after those of the calls before it.
+    prove @kept.items().size == old @kept.items().size + Envelope.draw_new.calls.size - 1
+    prove identical(Envelope.draw_new.calls[Envelope.draw_new.calls.size - 1].result, some(x))
+    prove not Envelope.draw_new failed
     @kept.push(x)
   }
 
@@ -141,7 +149,8 @@ pub fn Envelope.draw_one<E>(
   claim has_counted(self, old self, if succeeds and old @kept.size() == 0 { 1 } else { 0 })
   claim identical(@bounds, old @bounds)
   claim evaluate.calls.size == @figures.evaluations - old @figures.evaluations
-  claim has_learned(self, old self)
+  claim remembers(self, old self)
+  claim has_learned(self)
   claim every Curve.add returned found {
     if found is some(bend) { fails and identical(@problem, some(:bends_upward(bend))) }
   }
@@ -166,7 +175,8 @@ fn Envelope.draw_new<E>(
   claim identical(@bounds, old @bounds) and identical(@kept, old @kept)
   claim evaluate.calls.size == @figures.evaluations - old @figures.evaluations
 
-  claim has_learned(self, old self)
+  claim remembers(self, old self)
+  claim has_learned(self)
   claim before Curve.add(_, point) { was_evaluated(point) }
 
   // Each proposal comes from the latest upper envelope, and the first that's accepted is the draw.
@@ -203,7 +213,8 @@ fn Envelope.draw_new<E>(
 
   for run in (@waiting?.run else 0)..longest_run {
     invariant evaluate.calls.size == @figures.evaluations - old @figures.evaluations
-    invariant has_learned(self, old self)
+    invariant remembers(self, old self)
+    invariant has_learned(self)
     invariant every Curve.add returned found { found is none }
     invariant @figures.accepted == old @figures.accepted and @problem is none
     invariant identical(@bounds, old @bounds) and @bounds.covers(@curve.support)
@@ -312,11 +323,15 @@ spec fn needs_evaluation(trial: Trial, curve: Curve) -> Bool {
     and not curve.has_knot_at(trial.proposal.x)
 }
 
-// Whether an envelope knows all that it did before, and all the evaluations since, unless one of
-// them stopped it.
-spec fn has_learned(now: Envelope, earlier: Envelope) -> Bool {
-  (every point: Point { not earlier.knows(point) or now.knows(point) })
-    and every evaluate returned point { now.knows(point) or now.problem is not none }
+// Whether an envelope knows all that it did before. This is claimed apart from `has_learned`, since
+// some proofs can't use a claim that mentions calls.
+spec fn remembers(now: Envelope, earlier: Envelope) -> Bool {
+  every point: Point { not earlier.knows(point) or now.knows(point) }
+}
+
+// Whether an envelope knows all the evaluations so far, unless one of them stopped it.
+spec fn has_learned(now: Envelope) -> Bool {
+  every evaluate returned point { now.knows(point) or now.problem is not none }
 }
 
 // Counts a proposal unless it's the one that was waiting, and returns whether it's accepted.
@@ -333,7 +348,15 @@ fn Envelope.decide<E>(edit self, trial: Trial, log_density: fn(F64) -> F64 fails
   claim @retries.count == old @retries.count + (old self).waiting_count()
   claim @figures.accepted
     == old @figures.accepted + if succeeds and result and is_counted { 1 } else { 0 }
-  claim every Curve.add returned found { found is none or fails }
+  claim has_counted(self, old self, if succeeds and result { 1 } else { 0 })
+  claim identical(@bounds, old @bounds) and identical(@kept, old @kept)
+  claim evaluate.calls.size == @figures.evaluations - old @figures.evaluations
+  claim remembers(self, old self)
+  claim has_learned(self)
+  claim every Curve.add returned found {
+    if found is some(bend) { fails and identical(@problem, some(:bends_upward(bend))) }
+  }
+
   claim if @problem is some(final) { fails Problem(reported) and identical(reported, final) }
   claim if fails Problem(reported) { identical(@problem, some(reported)) }
   claim if not is_possible { succeeds and not result }
@@ -366,6 +389,8 @@ fn Envelope.decide<E>(edit self, trial: Trial, log_density: fn(F64) -> F64 fails
   // Rounding can put a proposal right on a bound.
   if not @curve.support.contains(trial.proposal.x) { return false }
   if is_under(trial, trial.proposal.lower) {
+    // A trial only waits if it needs an evaluation, so this one has just been counted.
+    prove @waiting is none
     @figures.count_squeeze()
     return true
   }
@@ -391,12 +416,34 @@ spec fn reaches(log_value: F64, trial: Trial) -> Bool {
 // Evaluates the density at a new place, and tightens the envelopes. The trial waits until then.
 fn Envelope.learn<E>(edit self, trial: Trial, log_density: fn(F64) -> F64 fails E) -> F64
     fails Problem | E {
-  proved require needs_evaluation(trial, @curve)
+  proved require @problem is none and needs_evaluation(trial, @curve)
   proved require @figures.rejected >= 1 or @figures.proposals == 0
   proved require @figures.spare_evaluations() + @retries.count >= 1
 
+  // These say all that `decide` needs, since its proof is too long if it has to look in here.
+  claim if succeeds {
+    last evaluate returned point
+      and identical(point.x, trial.proposal.x)
+      and identical(point.value, result)
+  }
+
+  claim identical(@bounds, old @bounds) and identical(@kept, old @kept)
+  claim evaluate.calls.size == @figures.evaluations - old @figures.evaluations
+  claim remembers(self, old self)
+  claim has_learned(self)
+
   // No value is used until it has been checked for a bend.
   claim if succeeds { Curve.add returned none }
+  claim every Curve.add returned found {
+    if found is some(bend) { fails and identical(@problem, some(:bends_upward(bend))) }
+  }
+
+  claim if @problem is some(final) { fails Problem(reported) and identical(reported, final) }
+  claim if fails Problem(reported) { identical(@problem, some(reported)) }
+
+  // Once there's a value, nothing waits, so the trial needn't go on counting as rejected.
+  claim identical(@waiting, if fails { some(trial) } else { none })
+  claim if fails and @problem is none { identical(@curve, old @curve) }
 
   x = trial.proposal.x
   @waiting = trial
