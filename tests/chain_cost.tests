@@ -116,3 +116,14 @@ test "close curves cost at most 5.5 evaluations each, at any place and scale, ei
 
   expect cost <= most_evaluations
 }
+
+test "a curve that slides by a deviation beside a wall costs about 7 evaluations" {
+  cost = average_cost(
+    2000,
+    Options {},
+    (x, k) => (x - 99.0 * k) / 99.0 - (x - 99.0 * k).exp(),
+    _ => Bounds {},
+  )
+
+  expect cost.round() == 7.0
+}
