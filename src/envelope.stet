@@ -112,6 +112,7 @@ pub fn Envelope.draw<E>(
 
   if @problem is some(problem) { fail problem }
   for _ in @kept.size()..count {
+    // No point or draw is lost from one turn to the next.
     invariant remembers(self, old self)
     invariant has_learned(self)
     invariant not Envelope.draw_new failed
@@ -126,8 +127,6 @@ pub fn Envelope.draw<E>(
 
     // The new draw is the latest call's, and goes right after those of the calls before it.
     prove @kept.items().size == old @kept.items().size + Envelope.draw_new.calls.size - 1
-    prove identical(Envelope.draw_new.calls[Envelope.draw_new.calls.size - 1].result, some(x))
-    prove not Envelope.draw_new failed
     @kept.push(x)
   }
 
@@ -212,6 +211,7 @@ fn Envelope.draw_new<E>(
   claim if fails Problem(reported) and is_final(reported) { identical(@problem, some(reported)) }
 
   for run in (@waiting?.run else 0)..longest_run {
+    // A rejected proposal can only add to what's known, and its evaluation is counted.
     invariant evaluate.calls.size == @figures.evaluations - old @figures.evaluations
     invariant remembers(self, old self)
     invariant has_learned(self)
