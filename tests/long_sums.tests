@@ -99,7 +99,7 @@ test "a longer sum of tied terms is only refused with advice, which then works" 
   expect thousand_draws(x => sum.at(x), sum.bounds, advised) succeeds
 }
 
-// This is NOTES.md's open question.
+// This is why the advice is only promised for up to 900,000 terms, and README.md says to try 2e-10.
 test "a million additions that all round the same way can need more than the advised rounding" {
   sum = TiedSum {
     terms: 1_000_000,
