@@ -1,6 +1,5 @@
 import random
-
-fn bell(x: F64) -> F64 { -x * x / 2.0 }
+import /tests/basics { TimedOut, bell }
 
 // Makes one proposal from these three numbers, and fails if another is needed.
 data OutOfNumbers {}
@@ -150,11 +149,9 @@ test "a value that isn't a number stops the sampling for good" {
   expect propose_once(edit learned, bell, [0.5, 0.5, 0.01]) fails :invalid_value(_)
 }
 
-data Unavailable {}
-
 test "the caller's own failure passes through, and the envelope can still be used" {
   var rng = random.new(1), learned = Envelope.new(bell, Bounds {})
-  expect learned.draw(1000, _ => fail Unavailable {}, () => rng.float()) fails Unavailable {}
+  expect learned.draw(1000, _ => fail TimedOut {}, () => rng.float()) fails TimedOut {}
   expect learned.figures.rejected == 1
   expect learned.figures.evaluations == learned.figures.start_evaluations + 1
   expect learned.draw(10, bell, () => rng.float()).size == 10

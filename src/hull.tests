@@ -1,4 +1,5 @@
 import ./point { Point, Rounding }
+import /tests/basics { bell }
 
 fn hull_at(
   xs: [F64],
@@ -13,8 +14,6 @@ fn hull_at(
 
   Hull.of(curve)
 }
-
-fn bell(x: F64) -> F64 { -x * x / 2.0 }
 
 test "three points of a bell give the envelopes that were worked out by hand" {
   hull = hull_at([-1.0, 0.0, 1.0], bell)

@@ -1,7 +1,4 @@
-fn bell(x: F64, mean: F64, deviation: F64) -> F64 {
-  z = (x - mean) / deviation
-  -z * z / 2.0
-}
+import /tests/basics { bell }
 
 // Expects that the search ends with envelopes whose areas are on either side of the true one.
 fn expect_start(log_density: fn(F64) -> F64, bounds: Bounds, log_area: F64) {
@@ -23,7 +20,7 @@ const log_root_tau = 0.9189385332046727
 test "a bell is found wherever it is, and however wide" {
   deviation = each(1e-30, 1e-9, 0.01, 1.0, 1e4, 1e30)
   mean = deviation * each(0.0, 0.3, -40.0, 1e6, -1e12)
-  expect_start(x => bell(x, mean, deviation), Bounds {}, log_root_tau + deviation.ln())
+  expect_start(x => bell((x - mean) / deviation), Bounds {}, log_root_tau + deviation.ln())
 }
 
 test "a peak on a bound is found" {
@@ -40,7 +37,7 @@ test "a level density needs bounds" {
 
 test "the largest floats do as bounds" {
   bounds = Bounds { low: -F64.max_value(), high: F64.max_value() }
-  expect_start(x => bell(x, 5.0, 1.0), bounds, log_root_tau)
+  expect_start(x => bell(x - 5.0), bounds, log_root_tau)
 }
 
 test "bounds may be wider than the density" {
@@ -88,7 +85,7 @@ test "a first step of only one float doesn't end the search" {
 }
 
 test "good hints leave only three evaluations" {
-  start = find(x => bell(x, 1e9, 1e-3), Bounds {}, Options { guess: 1e9, scale: 1e-3 })
+  start = find(x => bell((x - 1e9) / 1e-3), Bounds {}, Options { guess: 1e9, scale: 1e-3 })
   expect start.evaluations == 3
 }
 
@@ -102,7 +99,7 @@ test "a value that isn't a log density is refused" {
 }
 
 test "a density that floats can't describe is refused" {
-  expect find(x => bell(x, 1.0, 1e-20), Bounds {}, Options {}) fails :too_narrow(_)
+  expect find(x => bell((x - 1.0) / 1e-20), Bounds {}, Options {}) fails :too_narrow(_)
   expect find(
     _ => 0.0,
     Bounds { low: 1.0, high: 1.0.nextafter(2.0) },
@@ -110,9 +107,9 @@ test "a density that floats can't describe is refused" {
   ) fails :too_narrow(_)
 
   offset = each(-1e13, 1e13)
-  expect find(x => offset + bell(x, 3.0, 1.0), Bounds {}, Options {}) fails :too_coarse(_)
+  expect find(x => offset + bell(x - 3.0), Bounds {}, Options {}) fails :too_coarse(_)
   exact = Options { rounding: Rounding { relative: 0.0 } }
-  expect find(x => offset + bell(x, 3.0, 1.0), Bounds {}, exact) succeeds
+  expect find(x => offset + bell(x - 3.0), Bounds {}, exact) succeeds
 }
 
 test "the search stops at its limit" {
@@ -168,9 +165,9 @@ test "the density is never evaluated beyond half of the largest float" {
 
 test "rounding at the peak is only too coarse when it's over a quarter" {
   fine = Options { scale: 0.001, rounding: Rounding { absolute: 0.25, relative: 0.0 } }
-  expect find(x => bell(x, 0.0, 1.0), Bounds {}, fine) succeeds
+  expect find(bell, Bounds {}, fine) succeeds
   coarse = Options { ..fine, rounding: Rounding { absolute: 0.26, relative: 0.0 } }
-  expect find(x => bell(x, 0.0, 1.0), Bounds {}, coarse) fails :too_coarse(_)
+  expect find(bell, Bounds {}, coarse) fails :too_coarse(_)
 }
 
 test "a bend stops the search at once, however late it comes" {
@@ -179,7 +176,7 @@ test "a bend stops the search at once, however late it comes" {
   var calls = 0
   expect find(x => {
     calls += 1
-    if calls == spiked_call { 1e30 } else { bell(x, 1e12, 1.0) }
+    if calls == spiked_call { 1e30 } else { bell(x - 1e12) }
   }, Bounds {}, Options {}) fails :bends_upward(_)
 
   expect calls == spiked_call

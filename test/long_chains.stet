@@ -2,15 +2,10 @@
 
 import ars { Bounds, Chain }
 import random
+import /tests/basics { bell, check_time }
 
 // They take a few seconds.
 const longest = 60s
-
-fn bell(x: F64) -> F64 { -x * x / 2.0 }
-
-fn check_time(began: MonotonicTime) {
-  if Clock.monotonic() - began > longest { panic("the chains have taken over {longest}") }
-}
 
 fn check_near(name: Str, value: F64, expected: F64, tolerance: F64) {
   if not ((value - expected).abs() <= tolerance) { panic("{name} is {value}, and not {expected}") }
@@ -26,7 +21,7 @@ fn take_turns(began: MonotonicTime) {
   turns = 100_000
   var chain = Chain.new(), rng = random.new(1), above = 0
   for _ in 0..turns {
-    check_time(began)
+    check_time(began, longest)
     cut_off = draw_from(edit chain, x => if x <= 1.0 { bell(x) } else { -F64.infinity() }, edit rng)
     if cut_off > 1.0 { panic("{cut_off} was drawn, where the density is zero") }
     if draw_from(edit chain, x => bell(x) - 5000.0, edit rng) > 1.0 { above += 1 }
@@ -41,7 +36,7 @@ fn sweep(began: MonotonicTime) {
   var x_chain = Chain.new(), y_chain = Chain.new(), rng = random.new(2)
   var y = 0.0, squares = 0.0, products = 0.0
   for _ in 0..sweeps {
-    check_time(began)
+    check_time(began, longest)
     x = draw_from(edit x_chain, place => bell(place - 0.9 * y) / 0.19, edit rng)
     y = draw_from(edit y_chain, place => bell(place - 0.9 * x) / 0.19, edit rng)
     squares += x * x

@@ -2,6 +2,7 @@
 
 import ars { Bounds, Options }
 import random
+import /tests/basics { check_time }
 
 // It takes well under a second.
 const longest = 20s
@@ -12,7 +13,7 @@ fn main() {
   found = ars.sample(
     100,
     x => {
-      if Clock.monotonic() - began > longest { panic("the search has taken over {longest}") }
+      check_time(began, longest)
       if 0.7 < x < 0.700001 { 0.0 } else { -F64.infinity() }
     },
     Bounds { low: 0.0, high: 1.0 },

@@ -3,26 +3,19 @@
 
 import ars { Bounds, Envelope }
 import random
+import /tests/basics { TimedOut, bell, check_time }
 
 const count = 5_000_000
 
 // It takes a second or so.
 const longest = 40s
 
-data TimedOut {}
-
-fn bell(x: F64) -> F64 { -x * x / 2.0 }
-
-fn check_time(began: MonotonicTime) {
-  if Clock.monotonic() - began > longest { panic("the retries have taken over {longest}") }
-}
-
 fn main() {
   began = Clock.monotonic()
   var rng = random.new(1), again = random.new(1), calls = 0
   var envelope = Envelope.new(bell, Bounds {})
   while envelope.figures.accepted < count {
-    check_time(began)
+    check_time(began, longest)
     _ = envelope.draw(
       2 * count,
       x => {
@@ -35,7 +28,7 @@ fn main() {
   }
 
   for at, expected in ars.sample(count, bell, Bounds {}, () => again.float()).draws {
-    if at % 1000 == 0 { check_time(began) }
+    if at % 1000 == 0 { check_time(began, longest) }
     draw = envelope.draw_one(_ => panic("evaluated"), () => panic("proposed"))
     if draw != expected {
       panic("draw {at} is {draw}, and is {expected} with no failures")

@@ -2,10 +2,7 @@
 
 import ars { Bounds, Chain, Envelope, Figures, Options, Problem, Rounding }
 import random
-
-data TimedOut {}
-
-fn bell(x: F64) -> F64 { -x * x / 2.0 }
+import ./basics { TimedOut, bell }
 
 fn present(chain: Chain) -> Envelope { chain.envelope else panic("there's no curve") }
 

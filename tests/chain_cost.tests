@@ -2,11 +2,10 @@
 
 import ars { Bounds, Chain, Options }
 import random
+import ./basics { bell }
 
 const infinity = F64.infinity()
 const most_evaluations = 5.5
-
-fn bell(x: F64) -> F64 { -x * x / 2.0 }
 
 // Moves to each curve from 1 to `count`, and draws once from it.
 fn average_cost(

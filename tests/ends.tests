@@ -2,10 +2,8 @@
 
 import ars { Bounds, Chain, Envelope, Figures, Options }
 import random
+import ./basics { TimedOut, bell }
 
-data TimedOut {}
-
-fn bell(x: F64) -> F64 { -x * x / 2.0 }
 fn spike(x: F64) -> F64 { -1000.0 * x.abs() }
 
 // A draw to four decimals, and the proposals and evaluations so far.

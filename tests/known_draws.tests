@@ -2,8 +2,7 @@
 
 import ars { Bounds, Envelope }
 import random
-
-fn bell(x: F64) -> F64 { -x * x / 2.0 }
+import ./basics { bell }
 
 test "the first envelope of a normal" {
   envelope = Envelope.new(bell, Bounds {})

@@ -2,8 +2,7 @@
 
 import ars { Bounds, Chain, Envelope, Options, Rounding, Sample }
 import random
-
-fn bell(x: F64) -> F64 { -x * x / 2.0 }
+import ./basics { bell }
 
 fn expect_too_narrow(log_density: fn(F64) -> F64, bounds: Bounds, options: Options) {
   expect Envelope.new(log_density, bounds, options) fails :too_narrow(_)

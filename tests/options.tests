@@ -2,6 +2,7 @@
 
 import ars { Bounds, Envelope, Options, Rounding }
 import random
+import ./basics { bell }
 
 type Way = by_sample | by_new
 
@@ -12,8 +13,6 @@ fn Way.start(self, log_density: fn(F64) -> F64, options: Options) -> Envelope {
     :by_new => Envelope.new(log_density, Bounds {}, options)
   }
 }
-
-fn bell(x: F64) -> F64 { -x * x / 2.0 }
 
 test "the search starts at the guess, and its first step is one scale" {
   options = Options { guess: 700.0, scale: 0.25 }

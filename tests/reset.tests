@@ -2,10 +2,7 @@
 
 import ars { Bounds, Chain, Envelope, Figures }
 import random
-
-data TimedOut {}
-
-fn bell(x: F64) -> F64 { -x * x / 2.0 }
+import ./basics { TimedOut, bell }
 
 fn counts(figures: Figures) -> [Int; 6] {
   [

@@ -2,10 +2,7 @@
 
 import ars { Bounds, Envelope, Point, Problem }
 import random
-
-data TimedOut {}
-
-fn bell(x: F64) -> F64 { -x * x / 2.0 }
+import ./basics { TimedOut, bell }
 
 // The proposals, and how many of them were accepted, rejected and squeezed.
 fn counts(envelope: Envelope) -> [Int; 4] {
