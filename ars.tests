@@ -1,13 +1,6 @@
 import random
 import /tests/basics { TimedOut, bell }
-
-// Makes one proposal from these three numbers, and fails if another is needed.
-data OutOfNumbers {}
-
-fn propose_once(edit learned: Envelope, log_density: fn(F64) -> F64, numbers: [F64]) -> F64 {
-  var left = numbers.reversed()
-  learned.draw_one(log_density, () => left.pop() else fail OutOfNumbers {})
-}
+import /tests/numbers { Numbers, OutOfNumbers, accepted_place, propose_once }
 
 test "the figures count what happened" (seed: u32, count: u8) {
   var rng = random.new(seed), calls = 0, numbers = 0
@@ -189,13 +182,6 @@ test "random numbers at the ends of their range never give a draw on a bound" {
   expect 0.0 < x < 1.0
 }
 
-// Tries one proposal on a copy of the envelope.
-fn is_accepted(start: Envelope, log_density: fn(F64) -> F64, numbers: [F64]) -> Bool {
-  var learned = copy start
-  _ = propose_once(edit learned, log_density, numbers) catch OutOfNumbers(_) { return false }
-  true
-}
-
 test "a proposal is accepted exactly when its height is under the density" (
   seed: u32,
   earlier_draws: u8,
@@ -206,27 +192,27 @@ test "a proposal is accepted exactly when its height is under the density" (
   var probe = copy start
   x = propose_once(edit probe, bell, [which_piece, how_far, 0.0])
   share = (bell(x) - start.upper(x)).exp()
-  expect is_accepted(start, bell, [which_piece, how_far, share * (1.0 - 1e-12)])
-  expect not is_accepted(start, bell, [which_piece, how_far, share * (1.0 + 1e-12)])
+  expect accepted_place(start, bell, [which_piece, how_far, share * (1.0 - 1e-12)]) is not none
+  expect accepted_place(start, bell, [which_piece, how_far, share * (1.0 + 1e-12)]) is none
 }
 
 test "a proposal on a known point is judged by that point's value, with no evaluation" {
   // The room for rounding keeps the envelopes apart there. A tail's first place is its knot.
   start = Envelope.new(bell, Bounds {}, Options { rounding: Rounding { absolute: 0.1 } })
   share = (-0.1).exp()
-  expect is_accepted(start, _ => panic("evaluated"), [0.0, 0.0, share - 1e-9])
-  expect not is_accepted(start, _ => panic("evaluated"), [0.0, 0.0, share + 1e-9])
+  expect accepted_place(start, _ => panic("evaluated"), [0.0, 0.0, share - 1e-9]) is not none
+  expect accepted_place(start, _ => panic("evaluated"), [0.0, 0.0, share + 1e-9]) is none
 }
 
 test "a place where the density is zero is never drawn, even at a height of 0" {
   start = Envelope.new(bell, Bounds {})
-  expect not is_accepted(start, _ => -F64.infinity(), [0.0, 0.5, 0.0])
+  expect accepted_place(start, _ => -F64.infinity(), [0.0, 0.5, 0.0]) is none
 }
 
 // Makes a draw whose first proposal comes from these three numbers.
-fn draw_starting_with(numbers: [F64], log_density: fn(F64) -> F64, range: Bounds) -> F64 {
-  var left = numbers.reversed(), rng = random.new(1)
-  sample(1, log_density, range, () => left.pop() else rng.float()).draws[0]
+fn draw_starting_with(three: [F64], log_density: fn(F64) -> F64, range: Bounds) -> F64 {
+  var numbers = Numbers.of(three), rng = random.new(1)
+  sample(1, log_density, range, () => numbers.next_or(edit rng)).draws[0]
 }
 
 // The search leaves pieces of the envelope all the way from the guess to the peak, and beyond it.

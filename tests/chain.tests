@@ -3,6 +3,7 @@
 import ars { Bounds, Chain, Envelope, Figures, Options, Problem, Rounding }
 import random
 import ./basics { TimedOut, bell }
+import ./numbers { Numbers }
 
 fn present(chain: Chain) -> Envelope { chain.envelope else panic("there's no curve") }
 
@@ -28,14 +29,14 @@ fn expect_no_curve(edit chain: Chain) {
 }
 
 test "a chain has no curve until it moves, and then draws as an envelope does" {
-  var chain = Chain.new(), numbers = Deque.of([0.5, 0.5, 0.2])
+  var chain = Chain.new(), numbers = Numbers.of([0.5, 0.5, 0.2])
   expect_no_curve(edit chain)
   expect "{Problem.no_curve}".starts_with("there's no curve")
   expect chain.moves == 0 and counts(chain.totals()) == [0; 6]
 
   chain.move(bell, Bounds {})
   expect places(chain) == [-1.0, 0.0, 2.0]
-  draw = chain.draw_one(bell, () => numbers.pop_front() else panic("proposed"))
+  draw = chain.draw_one(bell, () => numbers.next())
   expect draw.round_to(4) == 1.2402
   expect chain.moves == 1 and counts(chain.totals()) == [1, 1, 0, 0, 4, 3]
 }
@@ -53,7 +54,7 @@ test "a chain's first curve has the draws and figures that sample gives" (seed: 
 
 // A chain whose call for three draws made two, and then failed at 1.2402.
 fn interrupted() -> Chain {
-  var chain = Chain.new(), numbers = Deque.of([0.5, 0.75, 0.1, 0.5, 0.25, 0.01, 0.5, 0.5, 0.2])
+  var chain = Chain.new(), numbers = Numbers.of([0.5, 0.75, 0.1, 0.5, 0.25, 0.01, 0.5, 0.5, 0.2])
   chain.move(bell, Bounds {})
   expect chain.draw(
     3,
@@ -61,7 +62,7 @@ fn interrupted() -> Chain {
       expect x.round_to(4) == 1.2402
       fail TimedOut {}
     },
-    () => numbers.pop_front() else panic("proposed"),
+    () => numbers.next(),
   ) fails TimedOut {}
   chain
 }

@@ -3,6 +3,7 @@
 import ars { Bounds, Chain, Envelope, Figures, Options }
 import random
 import ./basics { TimedOut, bell }
+import ./numbers { Numbers, accepted_place }
 
 fn spike(x: F64) -> F64 { -1000.0 * x.abs() }
 
@@ -14,46 +15,44 @@ fn summary(draw: F64, figures: Figures) -> (F64, Int, Int) {
 test "a second number of 1 gives a draw near a sharp peak" {
   (bounds, guess, expected) =
     each((Bounds {}, 0.0, (0.0367, 1, 5)), (Bounds { low: 0.0 }, 0.001, (0.0377, 1, 3)))
-  var numbers = Deque.of([0.75, 1.0, 0.5])
-  found = ars.sample(1, spike, bounds, () => numbers.pop_front() else panic("proposed"), Options {
-    guess,
-  })
+  var numbers = Numbers.of([0.75, 1.0, 0.5])
+  found = ars.sample(1, spike, bounds, () => numbers.next(), Options { guess })
 
   expect summary(found.draws[0], found.envelope.figures) == expected
 }
 
 test "a second number of 1 gives a chain a draw near a sharp peak" {
-  var chain = Chain.new(), numbers = Deque.of([0.75, 1.0, 0.5])
+  var chain = Chain.new(), numbers = Numbers.of([0.75, 1.0, 0.5])
   chain.move(spike, Bounds {})
-  draw = chain.draw_one(spike, () => numbers.pop_front() else panic("proposed"))
+  draw = chain.draw_one(spike, () => numbers.next())
   expect summary(draw, chain.totals()) == (0.0367, 1, 5)
 }
 
 test "a third number of 0, or nearly, doesn't accept a far-off proposal" {
-  var numbers = Deque.of([0.01, 0.999, each(0.0, 1e-300), 0.5, 0.5, 0.2])
-  found = ars.sample(1, bell, Bounds {}, () => numbers.pop_front() else panic("proposed"))
+  var numbers = Numbers.of([0.01, 0.999, each(0.0, 1e-300), 0.5, 0.5, 0.2])
+  found = ars.sample(1, bell, Bounds {}, () => numbers.next())
   expect summary(found.draws[0], found.envelope.figures) == (1.2402, 2, 5)
   expect found.envelope.points()[0].x.round_to(4) == -14.8155
 }
 
 test "a third number of 0, or nearly, doesn't accept a far-off proposal that has waited" {
-  var numbers = Deque.of([0.01, 0.999, each(0.0, 1e-300), 0.5, 0.5, 0.2])
+  var numbers = Numbers.of([0.01, 0.999, each(0.0, 1e-300), 0.5, 0.5, 0.2])
   var envelope = Envelope.new(bell, Bounds {})
   expect envelope.draw_one(
     x => {
       expect x.round_to(4) == -14.8155
       fail TimedOut {}
     },
-    () => numbers.pop_front() else panic("proposed"),
+    () => numbers.next(),
   ) fails TimedOut {}
 
-  draw = envelope.draw_one(bell, () => numbers.pop_front() else panic("proposed"))
+  draw = envelope.draw_one(bell, () => numbers.next())
   expect summary(draw, envelope.figures) == (1.2402, 2, 6)
 }
 
 test "a third number of 0 is still under the lower envelope" {
-  var numbers = Deque.of([0.5, 0.5, 0.0])
-  found = ars.sample(1, bell, Bounds {}, () => numbers.pop_front() else panic("proposed"))
+  var numbers = Numbers.of([0.5, 0.5, 0.0])
+  found = ars.sample(1, bell, Bounds {}, () => numbers.next())
   expect summary(found.draws[0], found.envelope.figures) == (1.2402, 1, 3)
   expect found.envelope.figures.squeezed == 1
 }
@@ -72,19 +71,9 @@ fn any_peak(edit rng: random.Rng) -> Peak {
   Peak { x, width, power: 1.0 + F64(rng.below(3)) / 2.0, bounds: ranges[rng.below(3)] }
 }
 
-data OutOfNumbers {}
-
 // The log density at the place that these numbers propose, if they also accept it.
-fn Peak.accepted_value(self, start: Envelope, numbers: [F64]) -> F64? {
-  var envelope = copy start, left = numbers.reversed()
-  draw = envelope.draw_one(
-    x => @at(x),
-    () => left.pop() else fail OutOfNumbers {},
-  ) catch OutOfNumbers(_) {
-    return none
-  }
-
-  @at(draw)
+fn Peak.accepted_value(self, start: Envelope, three: [F64]) -> F64? {
+  @at(try accepted_place(start, x => @at(x), three))
 }
 
 test "wherever 0 or 1 comes, it reaches no further than a number 2^-53 from that end" (seed: u32) {
@@ -123,14 +112,17 @@ fn Way.draw_with_retries(self, peak: Peak, first_numbers: [F64]) -> (List<F64>, 
   var envelope = Envelope.new(x => peak.at(x), peak.bounds), chain = Chain.new()
   chain.move(x => peak.at(x), peak.bounds)
 
-  var density = Flaky { peak }, numbers = Numbers.new(first_numbers), draws = List<F64>()
+  var density = Flaky { peak }, draws = List<F64>()
+  var numbers = Numbers.of(first_numbers), rng = random.new(1)
   while draws.size < 10 {
     made: List<F64> = {
       match self {
-        :envelope_draw => envelope.draw(10, x => density.at(x), () => numbers.next())
-        :envelope_draw_one => [envelope.draw_one(x => density.at(x), () => numbers.next())]
-        :chain_draw => chain.draw(10, x => density.at(x), () => numbers.next())
-        :chain_draw_one => [chain.draw_one(x => density.at(x), () => numbers.next())]
+        :envelope_draw => envelope.draw(10, x => density.at(x), () => numbers.next_or(edit rng))
+        :envelope_draw_one => [
+          envelope.draw_one(x => density.at(x), () => numbers.next_or(edit rng)),
+        ]
+        :chain_draw => chain.draw(10, x => density.at(x), () => numbers.next_or(edit rng))
+        :chain_draw_one => [chain.draw_one(x => density.at(x), () => numbers.next_or(edit rng))]
       }
     } catch TimedOut(_) {
       continue
@@ -150,11 +142,6 @@ fn Flaky.at(edit self, x: F64) -> F64 {
   @peak.at(x)
 }
 
-data Numbers { first: List<F64>, rest: random.Rng }
-
-fn Numbers.new(first: [F64]) -> Numbers { Numbers { first: first.reversed(), rest: random.new(1) } }
-fn Numbers.next(edit self) -> F64 { @first.pop() else @rest.float() }
-
 test "every way of drawing takes a second 1 as the float below it, and a tiny third as 2^-53" (
   seed: u32,
 ) {
@@ -168,8 +155,8 @@ test "every way of drawing takes a second 1 as the float below it, and a tiny th
     meant += [three[0], min(three[1], 1.0.nextafter(0.0)), max(three[2], margin)]
   }
 
-  var numbers = Numbers.new(given)
-  sampled = ars.sample(10, x => peak.at(x), peak.bounds, () => numbers.next())
+  var numbers = Numbers.of(given), rest = random.new(1)
+  sampled = ars.sample(10, x => peak.at(x), peak.bounds, () => numbers.next_or(edit rest))
   way = each(Way.all)
   expected = way.draw_with_retries(peak, meant)
   expect way.draw_with_retries(peak, given) == expected and sampled.draws == expected.0

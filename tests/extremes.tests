@@ -2,6 +2,7 @@
 
 import ars { Bounds, Chain, Envelope, Options, Problem }
 import random
+import ./numbers { Numbers }
 
 const infinity = F64.infinity()
 
@@ -47,8 +48,8 @@ test "whichever part of the envelope is chosen, a draw is where the density has 
   options = Options { guess: peak.x + peak.widths[0] * any_size(edit rng, 3.0) }
   start = Envelope.new(x => peak.at(x), Bounds {}, options)
   for which_piece in [0.0, 1e-300, 1e-12, 1e-6, 1.0 - 1e-6, 1.0 - 1e-12, 1.0] {
-    var envelope = copy start, first_numbers: List<F64> = [0.1, 0.5, which_piece]
-    draw = envelope.draw_one(x => peak.at(x), () => first_numbers.pop() else rng.float())
+    var envelope = copy start, numbers = Numbers.of([which_piece, 0.5, 0.1])
+    draw = envelope.draw_one(x => peak.at(x), () => numbers.next_or(edit rng))
     expect peak.at(draw) > peak.height - 60.0
   }
 }

@@ -3,6 +3,7 @@
 import ars { Bounds, Envelope }
 import random
 import ./basics { bell }
+import ./numbers { Numbers }
 
 test "the first envelope of a normal" {
   envelope = Envelope.new(bell, Bounds {})
@@ -12,8 +13,8 @@ test "the first envelope of a normal" {
 }
 
 test "one draw from a normal" {
-  var envelope = Envelope.new(bell, Bounds {}), numbers = Deque.of([0.5, 0.5, 0.2])
-  draw = envelope.draw_one(bell, () => numbers.pop_front() else panic("proposed"))
+  var envelope = Envelope.new(bell, Bounds {}), numbers = Numbers.of([0.5, 0.5, 0.2])
+  draw = envelope.draw_one(bell, () => numbers.next())
   expect draw.round_to(4) == 1.2402 and envelope.figures.evaluations == 4
 }
 

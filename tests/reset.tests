@@ -3,6 +3,7 @@
 import ars { Bounds, Chain, Envelope, Figures }
 import random
 import ./basics { TimedOut, bell }
+import ./numbers { Numbers }
 
 fn counts(figures: Figures) -> [Int; 6] {
   [
@@ -16,21 +17,17 @@ fn counts(figures: Figures) -> [Int; 6] {
 }
 
 // Draws from the bell with exactly these random numbers, and rounds the draws.
-fn draw_with(edit envelope: Envelope, count: Size, numbers: [F64]) -> List<F64> {
-  var left = numbers.reversed()
-  draws = envelope.draw(count, bell, () => left.pop() else panic("proposed"))
-  expect left.is_empty()
+fn draw_with(edit envelope: Envelope, count: Size, given: [F64]) -> List<F64> {
+  var numbers = Numbers.of(given)
+  draws = envelope.draw(count, bell, () => numbers.next())
+  expect numbers.is_empty()
   draws.map(x => x.round_to(4))
 }
 
 // Draws with these random numbers until the density is needed, which then fails.
-fn interrupt(edit envelope: Envelope, numbers: [F64]) {
-  var left = numbers.reversed()
-  expect envelope.draw(
-    9,
-    _ => fail TimedOut {},
-    () => left.pop() else panic("proposed"),
-  ) fails TimedOut {}
+fn interrupt(edit envelope: Envelope, given: [F64]) {
+  var numbers = Numbers.of(given)
+  expect envelope.draw(9, _ => fail TimedOut {}, () => numbers.next()) fails TimedOut {}
 }
 
 test "a reset clears an envelope's figures, and keeps what it has learned" {
@@ -83,10 +80,10 @@ test "after a reset, each figure is what it would have grown by" (seed: u32) {
 }
 
 test "an envelope that has stopped for good stays stopped after a reset" {
-  var envelope = Envelope.new(bell, Bounds {}), numbers = Deque.of([0.5, 0.5, 0.2])
+  var envelope = Envelope.new(bell, Bounds {}), numbers = Numbers.of([0.5, 0.5, 0.2])
   expect envelope.draw_one(
     x => if 1.0 < x < 1.5 { F64.nan() } else { bell(x) },
-    () => numbers.pop_front() else panic("proposed"),
+    () => numbers.next(),
   ) fails :invalid_value(_)
   some(:invalid_value(first)) = envelope.problem else panic("the problem is kept")
   expect first.x.round_to(4) == 1.2402

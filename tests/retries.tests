@@ -3,6 +3,7 @@
 import ars { Bounds, Envelope, Point, Problem }
 import random
 import ./basics { TimedOut, bell }
+import ./numbers { Numbers }
 
 // The proposals, and how many of them were accepted, rejected and squeezed.
 fn counts(envelope: Envelope) -> [Int; 4] {
@@ -12,14 +13,14 @@ fn counts(envelope: Envelope) -> [Int; 4] {
 
 test "a proposal waits until the density answers, and is counted once" {
   var envelope = Envelope.new(bell, Bounds {}), asked = List<F64>()
-  var numbers = Deque.of([0.5, 0.5, 0.2])
+  var numbers = Numbers.of([0.5, 0.5, 0.2])
   for _ in 0..2 {
     expect envelope.draw_one(
       x => {
         asked.push(x)
         fail TimedOut {}
       },
-      () => numbers.pop_front() else panic("proposed"),
+      () => numbers.next(),
     ) fails TimedOut {}
     expect counts(envelope) == [1, 0, 1, 0]
   }
@@ -39,14 +40,14 @@ test "a proposal waits until the density answers, and is counted once" {
 // An envelope whose call for three draws made two, and then failed at 1.2402.
 fn interrupted() -> Envelope {
   var envelope = Envelope.new(bell, Bounds {})
-  var numbers = Deque.of([0.5, 0.75, 0.1, 0.5, 0.25, 0.01, 0.5, 0.5, 0.2])
+  var numbers = Numbers.of([0.5, 0.75, 0.1, 0.5, 0.25, 0.01, 0.5, 0.5, 0.2])
   expect envelope.draw(
     3,
     x => {
       expect x.round_to(4) == 1.2402
       fail TimedOut {}
     },
-    () => numbers.pop_front() else panic("proposed"),
+    () => numbers.next(),
   ) fails TimedOut {}
   envelope
 }
@@ -194,12 +195,9 @@ test "draws are also kept when the random numbers fail, are invalid or get stuck
 test "a failure of the density doesn't hide a run of rejections" {
   // A height of 1 is never accepted. Only the 500th proposal needs an evaluation.
   on_a_point = List.filled_by(3 * 499, at => [1.0, 0.0, 1.0][at % 3])
-  var numbers = Deque.of(on_a_point + [0.5, 0.5, 1.0])
+  var numbers = Numbers.of(on_a_point + [0.5, 0.5, 1.0])
   var envelope = Envelope.new(bell, Bounds {})
-  expect envelope.draw_one(
-    _ => fail TimedOut {},
-    () => numbers.pop_front() else panic("proposed"),
-  ) fails TimedOut {}
+  expect envelope.draw_one(_ => fail TimedOut {}, () => numbers.next()) fails TimedOut {}
   expect counts(envelope) == [500, 0, 500, 0]
   expect envelope.draw_one(bell, () => 1.0) fails :stuck(1000)
   expect counts(envelope) == [1000, 0, 1000, 0]
