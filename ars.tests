@@ -17,14 +17,14 @@ test "the figures count what happened" (seed: u32, count: u8) {
     },
   )
 
-  counts = found.envelope.figures
+  figures = found.envelope.figures
   expect found.draws.size == count and found.draws.all(x => -0.5 < x < 30.0)
-  expect counts.accepted == count and counts.accepted + counts.rejected == counts.proposals
-  expect numbers == 3 * counts.proposals
-  expect calls == counts.evaluations and calls == found.envelope.points().size
-  expect calls == counts.start_evaluations + counts.proposals - counts.squeezed
-  expect counts.acceptance_rate()
-    == if count == 0 { none } else { F64(count) / F64(counts.proposals) }
+  expect figures.accepted == count and figures.accepted + figures.rejected == figures.proposals
+  expect numbers == 3 * figures.proposals
+  expect calls == figures.evaluations and calls == found.envelope.points().size
+  expect calls == figures.start_evaluations + figures.proposals - figures.squeezed
+  expect figures.acceptance_rate()
+    == if count == 0 { none } else { F64(count) / F64(figures.proposals) }
 }
 
 test "a proposal under the lower envelope costs no evaluation" {
@@ -81,8 +81,8 @@ test "a bend stops the sampling for good, and its points are returned" (seed: u3
   expect (middle.value - left.value) / (middle.x - left.x)
     < (right.value - middle.value) / (right.x - middle.x)
 
-  counts = learned.figures
-  expect counts.rejected >= 1 and counts.accepted + counts.rejected == counts.proposals
+  figures = learned.figures
+  expect figures.rejected >= 1 and figures.accepted + figures.rejected == figures.proposals
   expect learned.draw(
     each(0, 1),
     _ => panic("evaluated"),

@@ -1,13 +1,4 @@
-import ./bounds { Bounds }
-import ./curve { Curve }
-import ./point { Point, Rounding }
-
-fn hull_at(places: [F64], log_density: fn(F64) -> F64) -> Hull {
-  points = places.map(x => Point { x, value: log_density(x) })
-  var curve = Curve.new(Bounds {}, Rounding {}, points[0])
-  for point in points[1..] { expect curve.add(point) is none }
-  Hull.of(curve)
-}
+import ./helpers { hull_at }
 
 test "the hints of a flat curve are the middle half of its points' range" {
   hints = try Hints.of(hull_at([2.0, 3.0, 10.0], _ => 0.0))

@@ -1,19 +1,6 @@
-import ./point { Point, Rounding }
+import ./helpers { hull_at }
+import ./point { Rounding }
 import /tests/basics { bell }
-
-fn hull_at(
-  xs: [F64],
-  log_density: fn(F64) -> F64,
-  bounds: Bounds = Bounds {},
-  rounding: Rounding = Rounding {},
-) -> Hull {
-  var curve = Curve.new(bounds, rounding, Point { x: xs[0], value: log_density(xs[0]) })
-  for x in xs[1..] {
-    if curve.known_value(x) is none { expect curve.add(Point { x, value: log_density(x) }) is none }
-  }
-
-  Hull.of(curve)
-}
 
 test "three points of a bell give the envelopes that were worked out by hand" {
   hull = hull_at([-1.0, 0.0, 1.0], bell)

@@ -1,12 +1,11 @@
+import /tests/helpers { advice }
+
 test "a bend's sentence has its three points, each in its own part" {
   (left, right) = (Point { x: 1.0, value: 4.0 }, Point { x: 3.0, value: 6.0 })
   problem = Problem.bends_upward(Bend { left, middle: Point { x: 2.0, value: 0.5 }, right })
   expect "{problem}"
     == "the log density bends upward: (2, 0.5) is below the line from (1, 4) to (3, 6)"
 }
-
-const advice =
-  "; rounding in a long sum may explain it: try Rounding \{ relative: 1e-10 } in the options"
 
 fn plain_sentence(bend: Bend) -> Text {
   Bend { left, middle, right } = bend

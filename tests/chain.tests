@@ -1,24 +1,12 @@
 // Moving a chain from one curve to the next, and drawing from it.
 
-import ars { Bounds, Chain, Envelope, Figures, Options, Problem, Rounding }
+import ars { Bounds, Chain, Options, Problem, Rounding }
 import random
 import ./basics { TimedOut, bell }
+import ./helpers { counts, interrupted_chain, present }
 import ./numbers { Numbers }
 
-fn present(chain: Chain) -> Envelope { chain.envelope else panic("there's no curve") }
-
 fn places(chain: Chain) -> List<F64> { present(chain).points().map(point => point.x) }
-
-fn counts(figures: Figures) -> [Int; 6] {
-  [
-    figures.proposals,
-    figures.accepted,
-    figures.rejected,
-    figures.squeezed,
-    figures.evaluations,
-    figures.start_evaluations,
-  ]
-}
 
 fn expect_no_curve(edit chain: Chain) {
   expect chain.envelope is none
@@ -52,29 +40,14 @@ test "a chain's first curve has the draws and figures that sample gives" (seed: 
   expect present(chain).figures == expected.envelope.figures
 }
 
-// A chain whose call for three draws made two, and then failed at 1.2402.
-fn interrupted() -> Chain {
-  var chain = Chain.new(), numbers = Numbers.of([0.5, 0.75, 0.1, 0.5, 0.25, 0.01, 0.5, 0.5, 0.2])
-  chain.move(bell, Bounds {})
-  expect chain.draw(
-    3,
-    x => {
-      expect x.round_to(4) == 1.2402
-      fail TimedOut {}
-    },
-    () => numbers.next(),
-  ) fails TimedOut {}
-  chain
-}
-
 test "a chain's failed draw is retried by drawing again" {
-  var chain = interrupted()
+  var chain = interrupted_chain()
   expect chain.draw_one(_ => panic("evaluated"), () => panic("proposed")).round_to(4) == 0.7147
   expect chain.draw(2, bell, () => panic("proposed")).map(x => x.round_to(4)) == [1.656, 1.2402]
 }
 
 test "a chain's move drops the kept draws and the waiting proposal" (seed: u32) {
-  var chain = interrupted(), rng = random.new(seed), taken = 0
+  var chain = interrupted_chain(), rng = random.new(seed), taken = 0
   expect counts(chain.totals()) == [3, 2, 1, 2, 4, 3]
   chain.move(x => bell(x - 100.0), Bounds { low: 50.0, high: 150.0 })
   draw = chain.draw_one(
@@ -92,7 +65,7 @@ test "a chain's move drops the kept draws and the waiting proposal" (seed: u32) 
 }
 
 test "a chain's move ends the old curve, even if it fails" {
-  var chain = interrupted()
+  var chain = interrupted_chain()
   match each(0..3) {
     0 => expect chain.move(_ => fail TimedOut {}, Bounds {}) fails TimedOut {}
     1 => expect chain.move(x => x * x, Bounds {}) fails :bends_upward(_)
@@ -103,7 +76,7 @@ test "a chain's move ends the old curve, even if it fails" {
 }
 
 test "a chain's curve that stops for good gives its problem until the next move" {
-  var chain = interrupted(), rng = random.new(1)
+  var chain = interrupted_chain(), rng = random.new(1)
   expect chain.draw(3, _ => -9.0, () => panic("proposed")) fails :bends_upward(_)
   expect chain.draw_one(_ => panic("evaluated"), () => panic("proposed")) fails :bends_upward(_)
   expect present(chain).problem is some(:bends_upward(_))

@@ -2,9 +2,7 @@
 
 import ars { Bounds, Options, Problem, Rounding }
 import random
-
-const advice =
-  "; rounding in a long sum may explain it: try Rounding \{ relative: 1e-10 } in the options"
+import ./helpers { advice }
 
 const advised = Options { rounding: Rounding { relative: 1e-10 } }
 

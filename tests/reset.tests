@@ -1,20 +1,10 @@
 // Resetting the figures of an envelope or a chain.
 
-import ars { Bounds, Chain, Envelope, Figures }
+import ars { Bounds, Chain, Envelope }
 import random
 import ./basics { TimedOut, bell }
+import ./helpers { counts, interrupted_envelope, present }
 import ./numbers { Numbers }
-
-fn counts(figures: Figures) -> [Int; 6] {
-  [
-    figures.proposals,
-    figures.accepted,
-    figures.rejected,
-    figures.squeezed,
-    figures.evaluations,
-    figures.start_evaluations,
-  ]
-}
 
 // Draws from the bell with exactly these random numbers, and rounds the draws.
 fn draw_with(edit envelope: Envelope, count: Size, given: [F64]) -> List<F64> {
@@ -103,8 +93,7 @@ test "an envelope that has stopped for good stays stopped after a reset" {
 }
 
 test "kept draws and a waiting proposal outlast a reset, and aren't counted again" {
-  var envelope = Envelope.new(bell, Bounds {})
-  interrupt(edit envelope, [0.5, 0.75, 0.1, 0.5, 0.25, 0.01, 0.5, 0.5, 0.2])
+  var envelope = interrupted_envelope()
   for _ in 0..each(1, 2) { envelope.reset_figures() }
   expect counts(envelope.figures) == [0; 6]
 
@@ -137,10 +126,6 @@ test "a reset doesn't hide a run of rejections" {
   envelope.reset_figures()
   expect envelope.draw_one(bell, () => 1.0) fails :stuck(1000)
   expect counts(envelope.figures)[..4] == [500, 0, 500, 0]
-}
-
-fn own_counts(chain: Chain) -> [Int; 6] {
-  counts(chain.envelope?.figures else panic("there's no curve"))
 }
 
 // A chain of normal curves, and all that its user can see of it but the figures.
@@ -204,7 +189,7 @@ test "a chain that's reset keeps its curve, and moves just as it would have" (se
   var plain = copy reset
   reset.chain.reset_figures()
   expect reset.chain.moves == 0 and counts(reset.chain.totals()) == [0; 6]
-  expect own_counts(reset.chain) == [0; 6]
+  expect counts(present(reset.chain).figures) == [0; 6]
 
   var move_calls = 0
   for step in [Step.draw_one(:works), :move(1, :works), :draw_one(:works)] {

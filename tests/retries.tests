@@ -3,13 +3,8 @@
 import ars { Bounds, Envelope, Point, Problem }
 import random
 import ./basics { TimedOut, bell }
+import ./helpers { counts, interrupted_envelope }
 import ./numbers { Numbers }
-
-// The proposals, and how many of them were accepted, rejected and squeezed.
-fn counts(envelope: Envelope) -> [Int; 4] {
-  figures = envelope.figures
-  [figures.proposals, figures.accepted, figures.rejected, figures.squeezed]
-}
 
 test "a proposal waits until the density answers, and is counted once" {
   var envelope = Envelope.new(bell, Bounds {}), asked = List<F64>()
@@ -22,7 +17,7 @@ test "a proposal waits until the density answers, and is counted once" {
       },
       () => numbers.next(),
     ) fails TimedOut {}
-    expect counts(envelope) == [1, 0, 1, 0]
+    expect counts(envelope.figures)[..4] == [1, 0, 1, 0]
   }
 
   draw = envelope.draw_one(
@@ -34,44 +29,29 @@ test "a proposal waits until the density answers, and is counted once" {
   )
 
   expect draw.round_to(4) == 1.2402 and asked == [draw, draw, draw]
-  expect counts(envelope) == [1, 1, 0, 0] and envelope.figures.evaluations == 6
-}
-
-// An envelope whose call for three draws made two, and then failed at 1.2402.
-fn interrupted() -> Envelope {
-  var envelope = Envelope.new(bell, Bounds {})
-  var numbers = Numbers.of([0.5, 0.75, 0.1, 0.5, 0.25, 0.01, 0.5, 0.5, 0.2])
-  expect envelope.draw(
-    3,
-    x => {
-      expect x.round_to(4) == 1.2402
-      fail TimedOut {}
-    },
-    () => numbers.next(),
-  ) fails TimedOut {}
-  envelope
+  expect counts(envelope.figures) == [1, 1, 0, 0, 6, 3]
 }
 
 test "the draws from before a failure are handed out first" {
-  var envelope = interrupted()
+  var envelope = interrupted_envelope()
   expect envelope.draw(0, _ => panic("evaluated"), () => panic("proposed")).is_empty()
   expect envelope.draw_one(_ => panic("evaluated"), () => panic("proposed")).round_to(4) == 0.7147
   expect envelope.draw(2, bell, () => panic("proposed")).map(x => x.round_to(4)) == [1.656, 1.2402]
-  expect counts(envelope) == [3, 3, 0, 2] and envelope.figures.evaluations == 5
+  expect counts(envelope.figures) == [3, 3, 0, 2, 5, 3]
 }
 
 test "kept draws come out one at a time while the density still fails" {
-  var envelope = interrupted()
+  var envelope = interrupted_envelope()
   for kept in [0.7147, 1.656] {
     expect envelope.draw_one(_ => fail TimedOut {}, () => panic("proposed")).round_to(4) == kept
   }
 
   expect envelope.draw_one(bell, () => panic("proposed")).round_to(4) == 1.2402
-  expect counts(envelope) == [3, 3, 0, 2] and envelope.figures.evaluations == 5
+  expect counts(envelope.figures) == [3, 3, 0, 2, 5, 3]
 }
 
 test "an envelope that has stopped for good doesn't hand out its kept draws" {
-  var envelope = interrupted()
+  var envelope = interrupted_envelope()
   expect envelope.draw(3, _ => -9.0, () => panic("proposed")) fails :bends_upward(_)
   some(:bends_upward(bend)) = envelope.problem else panic("the bend is kept")
   expect bend.left == Point { x: 0.0, value: 0.0 } and bend.right == Point { x: 2.0, value: -2.0 }
@@ -98,7 +78,7 @@ test "a density that fails on every second call gives the same thousand draws" (
   }
 
   steady = ars.sample(1000, bell, Bounds {}, () => again.float())
-  expect counts(envelope) == counts(steady.envelope)
+  expect counts(envelope.figures)[..4] == counts(steady.envelope.figures)[..4]
   expect draws == steady.draws and envelope.points() == steady.envelope.points()
   expect envelope.figures.evaluations == steady.envelope.figures.evaluations + calls / 2
 }
@@ -170,7 +150,8 @@ test "however the density fails, any calls give the draws of one that never does
   draws += envelope.draw(rest, x => flaky.at(x), () => rng.float())
 
   expect draws == steady.draw(draws.size, x => working.at(x), () => again.float())
-  expect envelope.points() == steady.points() and counts(envelope) == counts(steady)
+  expect envelope.points() == steady.points()
+    and counts(envelope.figures)[..4] == counts(steady.figures)[..4]
   expect envelope.figures.evaluations == steady.figures.evaluations + flaky.failures
   expect rng.float() == again.float()
 }
@@ -198,7 +179,7 @@ test "a failure of the density doesn't hide a run of rejections" {
   var numbers = Numbers.of(on_a_point + [0.5, 0.5, 1.0])
   var envelope = Envelope.new(bell, Bounds {})
   expect envelope.draw_one(_ => fail TimedOut {}, () => numbers.next()) fails TimedOut {}
-  expect counts(envelope) == [500, 0, 500, 0]
+  expect counts(envelope.figures)[..4] == [500, 0, 500, 0]
   expect envelope.draw_one(bell, () => 1.0) fails :stuck(1000)
-  expect counts(envelope) == [1000, 0, 1000, 0]
+  expect counts(envelope.figures)[..4] == [1000, 0, 1000, 0]
 }
