@@ -3,8 +3,8 @@
 import ars { Bounds, Chain, Options }
 import random
 import ./basics { bell }
+import ./shapes { Shape }
 
-const infinity = F64.infinity()
 const most_evaluations = 5.5
 
 // Moves to each curve from 1 to `count`, and draws once from it.
@@ -60,25 +60,15 @@ test "a series of close curves costs at most 5.5 evaluations each" {
     <= most_evaluations
 }
 
-table Shape   | low: F64  | high: F64 | deviation: F64 {
-  normal      | -infinity | infinity  | 1.0
-  laplace     | -infinity | infinity  | 1.41
-  gumbel      | -infinity | infinity  | 1.28
-  gamma       | 0.0       | infinity  | 1.73
-  exponential | 0.0       | infinity  | 1.0
-  half_normal | 0.0       | infinity  | 0.6
-  uniform     | 0.0       | 1.0       | 0.29
-}
-
-fn Shape.at(self, x: F64) -> F64 {
-  match self {
-    :normal | :half_normal => bell(x)
-    :laplace | :exponential => -x.abs()
-    :gumbel => -x - (-x).exp()
-    :gamma => 2.0 * x.ln() - x
-    :uniform => 0.0
-  }
-}
+const tried_shapes = [
+  Shape.normal,
+  :laplace,
+  :gumbel,
+  :gamma,
+  :exponential,
+  :half_normal,
+  :unit_uniform,
+]
 
 // A curve that stays still shows whether the hints themselves wander off.
 type Motion = still | sliding | stretching
@@ -94,7 +84,7 @@ fn Motion.frame(self, shape: Shape, place: F64, unit: F64, k: F64) -> (F64, F64)
 
 test "close curves cost at most 5.5 evaluations each, at any place and scale, either way round" {
   set_time_limit(120s)
-  (shape, motion, side) = (each(Shape.all), each(Motion.all), each(-1.0, 1.0))
+  (shape, motion, side) = (each(tried_shapes), each(Motion.all), each(-1.0, 1.0))
   (place, size) = each((0.0, 1e-200), (1e9, 1e-2), (-3e200, 1e199))
 
   // From the usual guess, the first search alone could take hundreds of evaluations.
@@ -108,8 +98,7 @@ test "close curves cost at most 5.5 evaluations each, at any place and scale, ei
     },
     k => {
       (origin, unit) = motion.frame(shape, place, side * size, k)
-      (first, second) = (origin + unit * shape.low, origin + unit * shape.high)
-      Bounds { low: min(first, second), high: max(first, second) }
+      shape.bounds(origin, unit)
     },
   )
 

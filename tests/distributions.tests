@@ -2,39 +2,24 @@
 
 import ars { Bounds, Chain, Envelope, Options, Rounding }
 import random
+import ./basics { bell }
+import ./shapes { Shape }
 
-const infinity = F64.infinity()
+const families = [
+  Shape.normal,
+  :normal_tail,
+  :exponential,
+  :gamma,
+  :beta,
+  :uniform,
+  :laplace,
+  :logistic,
+  :gumbel,
+  :triangle,
+]
 
-table Family  | low: F64  | high: F64 {
-  normal      | -infinity | infinity
-  normal_tail | 6.0       | infinity
-  exponential | 0.0       | infinity
-  gamma       | 0.0       | infinity
-  beta        | 0.0       | 1.0
-  uniform     | -2.0      | 5.0
-  laplace     | -infinity | infinity
-  logistic    | -infinity | infinity
-  gumbel      | -infinity | infinity
-  // Its bounds are wider than the stretch where it's positive.
-  triangle    | -infinity | infinity
-}
-
-fn Family.log_density(self, x: F64) -> F64 {
-  match self {
-    :normal | :normal_tail => -x * x / 2.0
-    :exponential => -x
-    :gamma => 2.0 * x.ln() - x
-    :beta => x.ln() + 2.0 * (1.0 - x).ln()
-    :uniform => 0.0
-    :laplace => -x.abs()
-    :logistic => -x.abs() - 2.0 * (-x.abs()).exp().log1p()
-    :gumbel => -x - (-x).exp()
-    :triangle => max(1.0 - x.abs(), 0.0).ln()
-  }
-}
-
-fn Family.probability_below(self, x: F64) -> F64 {
-  match self {
+fn probability_below(family: Shape, x: F64) -> F64 {
+  match family {
     :normal => (-x / 2.0.sqrt()).erfc() / 2.0
     :normal_tail => 1.0 - (x / 2.0.sqrt()).erfc() / (6.0 / 2.0.sqrt()).erfc()
     :exponential => 1.0 - (-x).exp()
@@ -45,15 +30,16 @@ fn Family.probability_below(self, x: F64) -> F64 {
     :logistic => 1.0 / (1.0 + (-x).exp())
     :gumbel => (-(-x).exp()).exp()
     :triangle => if x < 0.0 { (1.0 + x).powi(2) / 2.0 } else { 1.0 - (1.0 - x).powi(2) / 2.0 }
+    else => panic("{family} isn't one of the families")
   }
 }
 
 // The Kolmogorov-Smirnov test, which true draws fail about once in 100,000 tries.
-fn expect_fit(family: Family, draws: [F64]) {
+fn expect_fit(family: Shape, draws: [F64]) {
   count = F64(draws.size)
   var widest = 0.0
   for rank, x in draws.sorted() {
-    share = family.probability_below(x)
+    share = probability_below(family, x)
     widest = max(widest, max(share - F64(rank) / count, F64(rank + 1) / count - share))
   }
 
@@ -61,10 +47,9 @@ fn expect_fit(family: Family, draws: [F64]) {
 }
 
 test "many draws from one envelope follow the density" {
-  family = each(Family.all)
+  family = each(families)
   var rng = random.new(Int(family))
-  bounds = Bounds { low: family.low, high: family.high }
-  found = ars.sample(40_000, x => family.log_density(x), bounds, () => rng.float())
+  found = ars.sample(40_000, x => family.at(x), family.bounds(), () => rng.float())
   expect_fit(family, found.draws)
   expect found.envelope.figures.evaluations < 250
   expect found.envelope.figures.rejected < 200
@@ -72,42 +57,40 @@ test "many draws from one envelope follow the density" {
 
 // A tight envelope would hide a mistake in the test for acceptance, so each draw gets a loose one.
 test "first draws follow the density" {
-  family = each(Family.all)
+  family = each(families)
   var rng = random.new(100 + Int(family)), draws = List<F64>()
-  loose = Envelope.new(x => family.log_density(x), Bounds { low: family.low, high: family.high })
+  loose = Envelope.new(x => family.at(x), family.bounds())
   for _ in 0..10_000 {
     var envelope = copy loose
-    draws.push(envelope.draw_one(x => family.log_density(x), () => rng.float()))
+    draws.push(envelope.draw_one(x => family.at(x), () => rng.float()))
   }
 
   expect_fit(family, draws)
 }
 
 test "draws follow a density that's moved, stretched and far too small for a float" {
-  family = each(Family.all)
+  family = each(families)
   (origin, width) = each((0.0, 1e-12), (0.0, 1e12), (-3e5, 1e6), (1e-7, 1e-6))
   var rng = random.new(200 + Int(family))
-  bounds = Bounds { low: origin + family.low * width, high: origin + family.high * width }
-  found =
-    ars.sample(3000, x => family.log_density((x - origin) / width) - 1e7, bounds, () => rng.float())
+  bounds = family.bounds(origin, width)
+  found = ars.sample(3000, x => family.at((x - origin) / width) - 1e7, bounds, () => rng.float())
 
   expect_fit(family, found.draws.map(x => (x - origin) / width))
 }
 
 test "a chain's draws follow each density, whichever came before it" {
   var chain = Chain.new(), rng = random.new(300)
-  var draws = Family.all.map(_ => List<F64>())
+  var draws = Shape.all.map(_ => List<F64>())
   for _ in 0..50_000 {
-    family = try rng.choice(Family.all)
+    family = try rng.choice(families)
     height = 1000.0 * rng.normal()
     origin = rng.normal()
-    bounds = Bounds { low: origin + family.low, high: origin + family.high }
-    chain.move(x => family.log_density(x - origin) + height, bounds)
-    draw = chain.draw_one(x => family.log_density(x - origin) + height, () => rng.float())
+    chain.move(x => family.at(x - origin) + height, family.bounds(origin))
+    draw = chain.draw_one(x => family.at(x - origin) + height, () => rng.float())
     draws[Int(family)].push(draw - origin)
   }
 
-  for family in Family.all { expect_fit(family, draws[Int(family)]) }
+  for family in families { expect_fit(family, draws[Int(family)]) }
 }
 
 test "a chain that takes turns between far curves finds each, and its draws follow them" {
@@ -115,9 +98,8 @@ test "a chain that takes turns between far curves finds each, and its draws foll
   var chain = Chain.new(), rng = random.new(400), scores = [List<F64>(), List<F64>()]
   for _ in 0..10_000 {
     for at, (mean, deviation) in normals {
-      chain.move(x => Family.normal.log_density((x - mean) / deviation), Bounds {})
-      draw =
-        chain.draw_one(x => Family.normal.log_density((x - mean) / deviation), () => rng.float())
+      chain.move(x => bell((x - mean) / deviation), Bounds {})
+      draw = chain.draw_one(x => bell((x - mean) / deviation), () => rng.float())
       scores[at].push((draw - mean) / deviation)
     }
   }
@@ -137,15 +119,14 @@ fn noise(x: F64) -> F64 {
 }
 
 test "errors within the allowance for rounding are never taken for a bend" (seed: u32) {
-  family = each(Family.exponential, :uniform, :laplace, :normal)
+  family = each(Shape.exponential, :uniform, :laplace, :normal)
   error = each(1e-8, 0.2)
   var rng = random.new(seed)
   options = Options { rounding: Rounding { absolute: error } }
-  bounds = Bounds { low: family.low, high: family.high }
   expect ars.sample(
     40,
-    x => family.log_density(x) + error * noise(x),
-    bounds,
+    x => family.at(x) + error * noise(x),
+    family.bounds(),
     () => { rng.float() },
     options,
   ) succeeds

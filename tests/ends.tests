@@ -4,6 +4,7 @@ import ars { Bounds, Chain, Envelope, Figures, Options }
 import random
 import ./basics { TimedOut, bell }
 import ./numbers { Numbers, accepted_place }
+import ./shapes { Peak, any_even_peak }
 
 fn spike(x: F64) -> F64 { -1000.0 * x.abs() }
 
@@ -59,33 +60,22 @@ test "a third number of 0 is still under the lower envelope" {
 
 const margin = 2.0.powi(-53)
 
-// The search is given no hints, so it leaves pieces of the envelope that reach far from the peak.
-data Peak { x: F64, width: F64, power: F64, bounds: Bounds }
-
-fn Peak.at(self, x: F64) -> F64 { -((x - @x).abs() / @width).pow(@power) }
-
-fn any_peak(edit rng: random.Rng) -> Peak {
-  width = 10.0.pow(9.0 * rng.float() - 6.0)
-  x = if rng.chance(0.5) { 0.0 } else { 60.0 * rng.float() - 30.0 }
-  ranges = [Bounds {}, Bounds { low: x }, Bounds { high: x + 500.0 * width }]
-  Peak { x, width, power: 1.0 + F64(rng.below(3)) / 2.0, bounds: ranges[rng.below(3)] }
-}
-
 // The log density at the place that these numbers propose, if they also accept it.
-fn Peak.accepted_value(self, start: Envelope, three: [F64]) -> F64? {
-  @at(try accepted_place(start, x => @at(x), three))
+fn accepted_value(peak: Peak, start: Envelope, three: [F64]) -> F64? {
+  peak.at(try accepted_place(start, x => peak.at(x), three))
 }
 
+// The search is given no hints, so it leaves pieces of the envelope that reach far from the peak.
 test "wherever 0 or 1 comes, it reaches no further than a number 2^-53 from that end" (seed: u32) {
   var rng = random.new(seed)
-  peak = any_peak(edit rng)
+  peak = any_even_peak(edit rng)
   start = Envelope.new(x => peak.at(x), peak.bounds)
   for which_piece in [0.0, rng.float(), 1.0] {
     for how_far in [0.0, rng.float(), 1.0] {
       for height in [0.0, rng.float(), 1.0] {
         numbers = [which_piece, how_far, height]
-        value = peak.accepted_value(start, numbers) else continue
-        inner = peak.accepted_value(start, numbers.map(each => each.clamp(margin, 1.0 - margin)))
+        value = accepted_value(peak, start, numbers) else continue
+        inner = accepted_value(peak, start, numbers.map(each => each.clamp(margin, 1.0 - margin)))
 
         // Second numbers of 0 and 2^-53 give places that may round to neighboring floats.
         expect inner is some(limit) and value > limit - 1e-6
@@ -98,11 +88,11 @@ test "one 0 or 1 among ordinary numbers only gives a draw where the density has 
   seed: u32,
 ) {
   var rng = random.new(seed)
-  peak = any_peak(edit rng)
+  peak = any_even_peak(edit rng)
   var numbers = List.filled_by(3, _ => 0.001 + 0.998 * rng.float())
   numbers[each(0..3)] = each(0.0, 1.0)
   start = Envelope.new(x => peak.at(x), peak.bounds)
-  if peak.accepted_value(start, numbers) is some(value) { expect value > -60.0 }
+  if accepted_value(peak, start, numbers) is some(value) { expect value > -60.0 }
 }
 
 type Way = envelope_draw | envelope_draw_one | chain_draw | chain_draw_one
@@ -146,7 +136,7 @@ test "every way of drawing takes a second 1 as the float below it, and a tiny th
   seed: u32,
 ) {
   var rng = random.new(seed), given = List<F64>(), meant = List<F64>()
-  peak = any_peak(edit rng)
+  peak = any_even_peak(edit rng)
   for _ in 0..10 {
     var three = List.filled_by(3, _ => rng.float())
     if rng.chance(0.4) { three[1] = 1.0 }

@@ -3,32 +3,13 @@
 import ars { Bounds, Chain, Envelope, Options, Problem }
 import random
 import ./numbers { Numbers }
+import ./shapes { Peak, any_lopsided_peak, any_size }
 
 const infinity = F64.infinity()
 
-// A number of either sign, whose size may be anything up to 10^digits.
-fn any_size(edit rng: random.Rng, digits: F64) -> F64 {
-  10.0.pow(digits * (2.0 * rng.float() - 1.0)).copysign(rng.float() - 0.5)
-}
-
-// Each side of the peak falls by its own power of the distance, over its own width.
-data Peak { x: F64, height: F64, widths: [F64; 2], powers: [F64; 2] }
-
-fn Peak.at(self, x: F64) -> F64 {
-  side = if x < @x { 0 } else { 1 }
-  @height - ((x - @x).abs() / @widths[side]).pow(@powers[side])
-}
-
-fn any_peak(edit rng: random.Rng, digits: F64) -> Peak {
-  widths = [any_size(edit rng, digits).abs(), any_size(edit rng, digits).abs()]
-  powers = [1.0 + F64(rng.below(3)).powi(5), 1.0 + F64(rng.below(3)).powi(5)]
-  x = min(widths[0], widths[1]) * any_size(edit rng, 9.0)
-  Peak { x, height: any_size(edit rng, 11.0), widths, powers }
-}
-
 test "a lopsided peak of any size is sampled, between envelopes that enclose it" (seed: u32) {
   var rng = random.new(seed)
-  peak = any_peak(edit rng, each(1.0, 8.0, 40.0))
+  peak = any_lopsided_peak(edit rng, each(1.0, 8.0, 40.0))
   low = if rng.chance(0.5) { -infinity } else { peak.x + peak.widths[1] * (rng.float() - 0.5) }
   options = Options { guess: peak.x }
 
@@ -44,7 +25,7 @@ test "whichever part of the envelope is chosen, a draw is where the density has 
   seed: u32,
 ) {
   var rng = random.new(seed)
-  peak = any_peak(edit rng, each(1.0, 8.0))
+  peak = any_lopsided_peak(edit rng, each(1.0, 8.0))
   options = Options { guess: peak.x + peak.widths[0] * any_size(edit rng, 3.0) }
   start = Envelope.new(x => peak.at(x), Bounds {}, options)
   for which_piece in [0.0, 1e-300, 1e-12, 1e-6, 1.0 - 1e-6, 1.0 - 1e-12, 1.0] {
@@ -58,7 +39,7 @@ test "whichever part of the envelope is chosen, a draw is where the density has 
 fn jump_around(seed: u32, digits: F64) -> Int {
   var rng = random.new(seed), chain = Chain.new()
   for _ in 0..5 {
-    peak = any_peak(edit rng, digits)
+    peak = any_lopsided_peak(edit rng, digits)
     var values = List<F64>()
     chain.move(x => {
       values.push(peak.at(x))
@@ -96,7 +77,7 @@ test "a chain's jump that lands among zeros may find no density, or run out of e
 test "a chain's jump that only meets zeros is refused, and the next move starts afresh" {
   var chain = Chain.new()
   chain.move(x => -(x - 3e11).abs() / 500.0, Bounds {})
-  steep = Peak { x: 0.0, height: 0.0, widths: [0.1, 0.02], powers: [33.0, 33.0] }
+  steep = Peak { x: 0.0, widths: [0.1, 0.02], powers: [33.0, 33.0] }
   expect chain.move(x => steep.at(x), Bounds {}) fails :no_density(_)
   expect chain.move(x => steep.at(x), Bounds {}) succeeds
 }

@@ -2,6 +2,7 @@
 
 import ars { Bounds, Envelope, Options, Point, Rounding }
 import random
+import ./basics { bell }
 
 const infinity = F64.infinity()
 
@@ -46,26 +47,26 @@ fn expect_model(envelope: Envelope, calls: [Point]) {
 }
 
 // The last two are zero at the guess, and on both sides of a stretch that's well away from it.
-type Shape = bell | arch | slab
+type Target = bell | arch | ramp
 
-fn Shape.at(self, x: F64) -> F64 {
+fn Target.at(self, x: F64) -> F64 {
   match self {
-    :bell => -x * x / 2.0
+    :bell => bell(x)
     :arch => max(1.0 - (x - 5.3).powi(2), 0.0).ln()
-    :slab => if -9.1 < x < -4.3 { x / 3.0 } else { -infinity }
+    :ramp => if -9.1 < x < -4.3 { x / 3.0 } else { -infinity }
   }
 }
 
 test "every evaluation, from the first on, is in the envelopes before the next draw" (seed: u32) {
-  shape = each(Shape.all)
+  target = each(Target.all)
   var rng = random.new(seed), calls = List<Point>()
   options = Options { rounding: Rounding { absolute: 0.0, relative: 0.0 } }
-  var envelope = Envelope.new(x => logged(shape, x, edit calls), Bounds {}, options)
+  var envelope = Envelope.new(x => logged(target, x, edit calls), Bounds {}, options)
   expect_model(envelope, calls)
 
   for _ in 0..2000 {
     known = calls.size
-    _ = envelope.draw_one(x => logged(shape, x, edit calls), () => rng.float())
+    _ = envelope.draw_one(x => logged(target, x, edit calls), () => rng.float())
     if calls.size > known { expect_model(envelope, calls) }
   }
 }
@@ -89,7 +90,7 @@ test "an envelope still learns once it has hundreds of points" {
   expect_model(envelope, calls)
 }
 
-fn logged(shape: Shape, x: F64, edit calls: List<Point>) -> F64 {
-  calls.push(Point { x, value: shape.at(x) })
-  shape.at(x)
+fn logged(target: Target, x: F64, edit calls: List<Point>) -> F64 {
+  calls.push(Point { x, value: target.at(x) })
+  target.at(x)
 }

@@ -3,6 +3,7 @@
 import ars { Bounds, Chain, Envelope, Options, Rounding, Sample }
 import random
 import ./basics { bell }
+import ./shapes { Shape }
 
 fn expect_too_narrow(log_density: fn(F64) -> F64, bounds: Bounds, options: Options) {
   expect Envelope.new(log_density, bounds, options) fails :too_narrow(_)
@@ -80,37 +81,17 @@ test "a tiny normal that can still be drawn keeps its recorded draws and cost" {
   expect found.draws.sum() == 1.2826279003879153e-308 and found.envelope.figures.evaluations == 871
 }
 
-const infinity = F64.infinity()
-
-// Each has a peak of 1 at or beside 0, so its width is its area.
-table Shape   | low: F64  | high: F64 | deviation: F64 | width: F64 {
-  normal      | -infinity | infinity  | 1.0            | 2.506628
-  laplace     | -infinity | infinity  | 1.414214       | 2.0
-  exponential | 0.0       | infinity  | 1.0            | 1.0
-  uniform     | -1.0      | 1.0       | 0.57735        | 2.0
-  // These two end in zeros, and not in bounds.
-  cliff       | -infinity | infinity  | 1.0            | 1.0
-  slab        | -infinity | infinity  | 0.57735        | 2.0
-}
-
-fn Shape.at(self, x: F64) -> F64 {
-  match self {
-    :normal => bell(x)
-    :laplace | :exponential => -x.abs()
-    :cliff => if x <= 0.0 { x } else { -infinity }
-    :uniform | :slab => if x.abs() <= 1.0 { 0.0 } else { -infinity }
-  }
-}
+// Each has its peak at or beside 0.
+const tried_shapes = [Shape.normal, :laplace, :exponential, :bounded_slab, :cliff, :slab]
 
 // Starts on the shape once it's been moved to `place` and stretched by `unit`, with rough hints.
-fn Shape.start(self, place: F64, unit: F64, edit rng: random.Rng) -> Envelope {
-  bounds = Bounds { low: place + @low * unit, high: place + @high * unit }
+fn start(shape: Shape, place: F64, unit: F64, edit rng: random.Rng) -> Envelope {
   options = Options {
     guess: place - 0.5 * unit * rng.float(),
     scale: max(unit * 10.0.pow(8.0 * rng.float() - 4.0), 0.0.nextafter(1.0)),
   }
 
-  Envelope.new(x => @at((x - place) / unit), bounds, options)
+  Envelope.new(x => shape.at((x - place) / unit), shape.bounds(place, unit), options)
 }
 
 // Half of these are powers of two, where the floats are twice as far apart on the outer side.
@@ -124,18 +105,18 @@ fn inner_float(place: F64) -> F64 { (place.nextafter(0.0) - place).abs() }
 
 test "any density with a deviation of two floats or fewer is refused" (seed: u32) {
   var rng = random.new(seed)
-  (shape, place) = (each(Shape.all), any_place(edit rng))
+  (shape, place) = (each(tried_shapes), any_place(edit rng))
   unit = each(2.0, 0.5 + 1.5 * rng.float()) * outer_float(place) / shape.deviation
-  expect shape.start(place, unit, edit rng) fails :too_narrow(_)
+  expect start(shape, place, unit, edit rng) fails :too_narrow(_)
 }
 
 test "no density is refused with a deviation of a thousand floats, or a width of over 400" (
   seed: u32,
 ) {
   var rng = random.new(seed)
-  (shape, place) = (each(Shape.all), any_place(edit rng))
-  expect shape.start(place, 1000.0 * inner_float(place) / shape.deviation, edit rng) succeeds
-  expect shape.start(place, 402.0 * outer_float(place) / shape.width, edit rng) succeeds
+  (shape, place) = (each(tried_shapes), any_place(edit rng))
+  expect start(shape, place, 1000.0 * inner_float(place) / shape.deviation, edit rng) succeeds
+  expect start(shape, place, 402.0 * outer_float(place) / shape.width, edit rng) succeeds
 }
 
 test "a narrow normal is refused, or else each float gets its own weight" {
@@ -164,7 +145,7 @@ test "a narrow normal is refused, or else each float gets its own weight" {
 test "any tiny density with rough hints either starts or is too narrow" (seed: u32) {
   set_time_limit(120s)
   var rng = random.new(seed)
-  shape = each(Shape.all)
+  shape = each(tried_shapes)
   unit = 1e-306 * 10.0.pow(-17.0 * rng.float())
-  _ = shape.start(0.0, unit, edit rng) catch problem { expect problem is :too_narrow(_) }
+  _ = start(shape, 0.0, unit, edit rng) catch problem { expect problem is :too_narrow(_) }
 }
