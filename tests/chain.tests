@@ -5,6 +5,7 @@ import random
 import ./basics { TimedOut, bell }
 import ./helpers { counts, interrupted_chain, present }
 import ./numbers { Numbers }
+import ./watched { Curves, Step, Watched }
 
 fn places(chain: Chain) -> List<F64> { present(chain).points().map(point => point.x) }
 
@@ -220,74 +221,34 @@ test "a chain's later moves keep to its limit and its rounding" {
   expect chain.totals().evaluations == before + 7
 }
 
-// What a step's density does. The first two go wrong at one of the step's first four calls.
-type Behavior = times_out(Call) | is_invalid(Call) | works
-type Call = Int where 1 <= it <= 4
-type Step = move(i8, Behavior) | move_to_empty_bounds | draw(u8, Behavior) | draw_badly
-
-// Watches a chain's calls from outside.
-data Tally { moves: Int = 0, calls: Int = 0, start_calls: Int = 0, numbers: Int = 0 }
-
-fn Tally.evaluate(edit self, x: F64, behavior: Behavior, calls_before: Int) -> F64 {
-  @calls += 1
-  match behavior {
-    :times_out(call) if @calls - calls_before == call => fail TimedOut {}
-    :is_invalid(call) if @calls - calls_before == call => F64.nan()
-    else => bell(x)
-  }
-}
-
 test "a chain's totals match the calls that were really made, whatever fails" (
   seed: u32,
   steps: List<Step>,
 ) {
-  var chain = Chain.new(), rng = random.new(seed), tally = Tally {}, mean = 0.0
-  var ended = [0; 6]
+  curves = Curves { origin: 0.0, deviation: 1.0, reach_below: 1.0 }
+  var watched = Watched { curves, rng: random.new(seed) }
+  var moves = 0, start_calls = 0, ended = [0; 6]
   for step in steps {
-    before = tally.calls
-    match step {
-      :move(place, behavior) => {
-        ended = counts(chain.totals())
-        mean = F64(place)
-        bounds = Bounds { low: mean - 1.0 }
-        {
-          chain.move(x => tally.evaluate(x - mean, behavior, before), bounds)
-          tally.moves += 1
-        } catch _ {
-          expect behavior is not :works
-        }
-
-        tally.start_calls += tally.calls - before
-      }
-      :move_to_empty_bounds => {
-        ended = counts(chain.totals())
-        expect chain.move(bell, Bounds { low: 0.0, high: 0.0 }) fails :invalid_bounds(_)
-      }
-      :draw(count, behavior) => {
-        var numbers = 0
-        draws = chain.draw(
-          count,
-          x => tally.evaluate(x - mean, behavior, before),
-          () => {
-            numbers += 1
-            rng.float()
-          },
-        ) catch _ {
-          List<F64>()
-        }
-
-        tally.numbers += numbers
-        expect draws.all(x => mean - 1.0 < x < mean + 10.0)
-      }
-      :draw_badly => _ = chain.draw_one(
-        x => tally.evaluate(x - mean, :works, before),
-        () => 2.0,
-      ) catch _ {}
+    before = watched
+    watched.make(step)
+    Watched { chain, peak, seen, .. } = watched
+    failure = seen.failures.get(before.seen.failures.size)
+    if step is :move(_, :works) { expect failure is none }
+    if step is :move_to_empty_bounds {
+      expect failure == "{Problem.invalid_bounds(Bounds { low: 0.0, high: 0.0 })}"
     }
 
+    if step is :move(_, _) | :move_to_empty_bounds {
+      ended = counts(before.chain.totals())
+      start_calls += seen.asked.size - before.seen.asked.size
+      if failure is none { moves += 1 }
+    }
+
+    expect seen.draws[before.seen.draws.size..].all(x => peak - 1.0 < x < peak + 10.0)
+
     totals = chain.totals()
-    expect chain.moves == tally.moves and 3 * totals.proposals == tally.numbers
-    expect totals.evaluations == tally.calls and totals.start_evaluations == tally.start_calls
+    expect chain.moves == moves and 3 * totals.proposals == seen.numbers
+    expect totals.evaluations == seen.asked.size and totals.start_evaluations == start_calls
     expect totals.accepted + totals.rejected == totals.proposals
     own = if chain.envelope is some(envelope) { counts(envelope.figures) } else { [0; 6] }
     for at in 0..4 { expect counts(totals)[at] == ended[at] + own[at] }

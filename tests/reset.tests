@@ -5,6 +5,7 @@ import random
 import ./basics { TimedOut, bell }
 import ./helpers { counts, interrupted_envelope, present }
 import ./numbers { Numbers }
+import ./watched { Behavior, Curves, Step, Watched }
 
 // Draws from the bell with exactly these random numbers, and rounds the draws.
 fn draw_with(edit envelope: Envelope, count: Size, given: [F64]) -> List<F64> {
@@ -128,62 +129,11 @@ test "a reset doesn't hide a run of rejections" {
   expect counts(envelope.figures)[..4] == [500, 0, 500, 0]
 }
 
-// A chain of normal curves, and all that its user can see of it but the figures.
-data Watched { chain: Chain = Chain.new(), rng: random.Rng, mean: F64 = 0.0, seen: Seen = Seen {} }
-
-data Seen {
-  asked: List<F64> = [],
-  numbers: Int = 0,
-  draws: List<F64> = [],
-  failures: List<Text> = [],
-}
-
-type Behavior = works | times_out | is_invalid
-type Step = move(Mean, Behavior) | draw(u8, Behavior) | draw_one(Behavior)
-
-// A peak's place, in deviations of 0.05 from 1000.
-type Mean = i8
-
-fn normal(x: F64, mean: F64, behavior: Behavior, edit asked: List<F64>) -> F64 {
-  asked.push(x)
-  match behavior {
-    :works => bell((x - mean) / 0.05)
-    :times_out => fail TimedOut {}
-    :is_invalid => F64.nan()
-  }
-}
-
-fn next_number(edit rng: random.Rng, edit numbers: Int) -> F64 {
-  numbers += 1
-  rng.float()
-}
-
-fn Watched.make(edit self, step: Step) {
-  {
-    match step {
-      :move(mean, behavior) => {
-        @mean = 1000.0 + 0.05 * F64(mean)
-        @chain.move(x => normal(x, @mean, behavior, edit @seen.asked), Bounds {})
-      }
-      :draw(count, behavior) => @seen.draws += @chain.draw(
-        count,
-        x => normal(x, @mean, behavior, edit @seen.asked),
-        () => next_number(edit @rng, edit @seen.numbers),
-      )
-      :draw_one(behavior) => @seen.draws.push(
-        @chain.draw_one(
-          x => normal(x, @mean, behavior, edit @seen.asked),
-          () => next_number(edit @rng, edit @seen.numbers),
-        )
-      )
-    }
-  } catch failure {
-    @seen.failures.push("{failure}")
-  }
-}
+// These are far from the usual guess and scale, so a search that lost its place would show.
+const curves = Curves { origin: 1000.0, deviation: 0.05 }
 
 test "a chain that's reset keeps its curve, and moves just as it would have" (seed: u32) {
-  var reset = Watched { rng: random.new(seed) }
+  var reset = Watched { curves, rng: random.new(seed) }
   reset.make(:move(0, :works))
   reset.make(:draw_one(:works))
   var plain = copy reset
@@ -217,25 +167,33 @@ test "a chain with no curve can be reset, and forgets its failed move's calls" {
 }
 
 // How many proposals this step would accept before it took a random number.
-fn Watched.accepted_with_no_numbers(self, step: Step) -> Int {
-  count: Size = match step {
-    :draw(asked, :works) => asked
-    :draw_one(:works) => 1
-    else => return 0
+fn accepted_with_no_numbers(watched: Watched, step: Step) -> Int {
+  (count, behavior): (Size, Behavior) = match step {
+    :draw(asked, behavior) => (asked, behavior)
+    :draw_one(behavior) => (1, behavior)
+    :draw_with_bad_number => (1, :works)
+    :move(_, _) | :move_to_empty_bounds => return 0
   }
 
-  var probe = copy @chain
-  _ = probe.draw(count, x => bell((x - @mean) / 0.05), () => fail TimedOut {}) catch _ {}
-  probe.totals().accepted - @chain.totals().accepted
+  // Only a waiting proposal can be decided with no numbers, and it gets the step's first call.
+  if behavior is :times_out(1) | :is_invalid(1) { return 0 }
+  var probe = copy watched.chain
+  _ = probe.draw(
+    count,
+    x => bell((x - watched.peak) / curves.deviation),
+    () => fail TimedOut {},
+  ) catch _ {}
+  probe.totals().accepted - watched.chain.totals().accepted
 }
 
 test "whatever fails, resets change no draw or call, and the totals cover the time since the last" (
   seed: u32,
   steps: List<(Bool, Step)>,
 ) {
-  var reset = Watched { rng: random.new(seed) }
+  var reset = Watched { curves, rng: random.new(seed) }
   reset.make(:move(0, :works))
-  var plain = copy reset, at_reset = Watched { rng: random.new(seed) }, accepted_late = 0
+  var plain = copy reset, accepted_late = 0
+  var at_reset = Watched { curves, rng: random.new(seed) }
   for (is_reset_first, step) in steps {
     if is_reset_first {
       reset.chain.reset_figures()
@@ -246,7 +204,7 @@ test "whatever fails, resets change no draw or call, and the totals cover the ti
 
     // Until another random number is taken, only a proposal from before the reset can be accepted.
     if plain.seen.numbers == at_reset.seen.numbers {
-      accepted_late += plain.accepted_with_no_numbers(step)
+      accepted_late += accepted_with_no_numbers(plain, step)
     }
 
     reset.make(step)
