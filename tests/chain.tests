@@ -162,6 +162,16 @@ test "repeating a chain's failed move gives just what it would have without the 
   }
 }
 
+test "after a failed move, a chain looks in the same place even for another curve" {
+  failures = each(0, 1)
+  var chain = Chain.new()
+  chain.move(x => bell(x - 1000.0), Bounds {})
+  for _ in 0..failures { fail_move(edit chain, 1, () => fail TimedOut {}) }
+  chain.move(x => -(x - 1001.0).abs(), Bounds { low: 990.0 })
+  expect places(chain).map(x => x.round_to(4)) == [999.9462, 1001.1546, 1003.5715]
+  expect chain.moves == 2 and chain.totals().evaluations == 25 + failures
+}
+
 test "after a bend in a move, a chain's next move is like a first one" {
   var chain = chain_at_1000()
   {

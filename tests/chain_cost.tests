@@ -3,6 +3,7 @@
 import ars { Bounds, Chain, Options }
 import random
 import ./basics { bell }
+import ./helpers { present }
 import ./shapes { Shape }
 
 const most_evaluations = 5.5
@@ -114,4 +115,12 @@ test "a curve that slides by a deviation beside a wall costs about 7 evaluations
   )
 
   expect cost.round() == 7.0
+}
+
+test "a far jump costs about six more evaluations for each factor of ten" {
+  (distance, cost) = each((1000.0, 20), (1e6, 39))
+  var chain = Chain.new()
+  chain.move(bell, Bounds {})
+  chain.move(x => bell(x - distance), Bounds {})
+  expect present(chain).figures.evaluations == cost and chain.totals().evaluations == 3 + cost
 }

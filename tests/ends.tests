@@ -3,7 +3,7 @@
 import ars { Bounds, Chain, Envelope, Figures, Options }
 import random
 import ./basics { TimedOut, bell }
-import ./numbers { Numbers, accepted_place }
+import ./numbers { Numbers, accepted_place, propose_once }
 import ./shapes { Peak, any_even_peak }
 
 fn spike(x: F64) -> F64 { -1000.0 * x.abs() }
@@ -27,6 +27,13 @@ test "a second number of 1 gives a chain a draw near a sharp peak" {
   chain.move(spike, Bounds {})
   draw = chain.draw_one(spike, () => numbers.next())
   expect summary(draw, chain.totals()) == (0.0367, 1, 5)
+}
+
+test "several extreme numbers together reach further than one" {
+  (which_piece, expected) = each((0.75, 29.9986), (1.0, 59.9986))
+  var envelope = Envelope.new(x => -x.abs(), Bounds {}, Options { scale: 30.0 })
+  draw = propose_once(edit envelope, x => -x.abs(), [which_piece, 1.0, 0.5])
+  expect summary(draw, envelope.figures) == (expected, 1, 5)
 }
 
 test "a third number of 0, or nearly, doesn't accept a far-off proposal" {

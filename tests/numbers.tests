@@ -29,3 +29,9 @@ pub fn accepted_place(start: Envelope, log_density: fn(F64) -> F64, three: [F64]
   var envelope = copy start
   propose_once(edit envelope, log_density, three) catch OutOfNumbers(_) { return none }
 }
+
+// The numbers for this many proposals that a new bell rejects for no evaluation. Each lands on a
+// known point, with a height of 1.
+pub fn rejections(count: Size) -> List<F64> {
+  List.filled_by(3 * count, at => [1.0, 0.0, 1.0][at % 3])
+}

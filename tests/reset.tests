@@ -4,7 +4,7 @@ import ars { Bounds, Chain, Envelope }
 import random
 import ./basics { TimedOut, bell }
 import ./helpers { counts, interrupted_envelope, present }
-import ./numbers { Numbers }
+import ./numbers { Numbers, rejections }
 import ./watched { Behavior, Curves, Step, Watched }
 
 // Draws from the bell with exactly these random numbers, and rounds the draws.
@@ -122,8 +122,7 @@ test "a proposal from before a reset isn't counted as rejected, and the next to 
 test "a reset doesn't hide a run of rejections" {
   // A height of 1 is never accepted. Only the 500th proposal needs an evaluation.
   var envelope = Envelope.new(bell, Bounds {})
-  on_a_point = List.filled_by(3 * 499, at => [1.0, 0.0, 1.0][at % 3])
-  interrupt(edit envelope, on_a_point + [0.5, 0.5, 1.0])
+  interrupt(edit envelope, rejections(499) + [0.5, 0.5, 1.0])
   envelope.reset_figures()
   expect envelope.draw_one(bell, () => 1.0) fails :stuck(1000)
   expect counts(envelope.figures)[..4] == [500, 0, 500, 0]

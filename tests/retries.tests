@@ -4,7 +4,7 @@ import ars { Bounds, Envelope, Point, Problem }
 import random
 import ./basics { TimedOut, bell }
 import ./helpers { counts, interrupted_envelope }
-import ./numbers { Numbers }
+import ./numbers { Numbers, OutOfNumbers, propose_once, rejections }
 
 test "a proposal waits until the density answers, and is counted once" {
   var envelope = Envelope.new(bell, Bounds {}), asked = List<F64>()
@@ -175,11 +175,44 @@ test "draws are also kept when the random numbers fail, are invalid or get stuck
 
 test "a failure of the density doesn't hide a run of rejections" {
   // A height of 1 is never accepted. Only the 500th proposal needs an evaluation.
-  on_a_point = List.filled_by(3 * 499, at => [1.0, 0.0, 1.0][at % 3])
-  var numbers = Numbers.of(on_a_point + [0.5, 0.5, 1.0])
+  var numbers = Numbers.of(rejections(499) + [0.5, 0.5, 1.0])
   var envelope = Envelope.new(bell, Bounds {})
   expect envelope.draw_one(_ => fail TimedOut {}, () => numbers.next()) fails TimedOut {}
   expect counts(envelope.figures)[..4] == [500, 0, 500, 0]
   expect envelope.draw_one(bell, () => 1.0) fails :stuck(1000)
   expect counts(envelope.figures)[..4] == [1000, 0, 1000, 0]
+}
+
+// Draws from the bell with these numbers, and returns the sentence that it fails with.
+fn failure_with(edit envelope: Envelope, given: [F64]) -> Text {
+  var numbers = Numbers.of(given)
+  _ = envelope.draw_one(bell, () => numbers.next()) catch failure { return "{failure}" }
+  panic("there was a draw")
+}
+
+test "a proposal's first numbers are dropped if its third is invalid or doesn't come" {
+  var envelope = Envelope.new(bell, Bounds {})
+  if each(true, false) {
+    expect failure_with(edit envelope, [0.01, 0.9, 1.5])
+      == "the random number 1.5 isn't from 0 to 1"
+  } else {
+    expect propose_once(edit envelope, bell, [0.01, 0.9]) fails OutOfNumbers {}
+  }
+
+  expect counts(envelope.figures) == [0, 0, 0, 0, 3, 3]
+  expect propose_once(edit envelope, bell, [0.5, 0.5, 0.2]).round_to(4) == 1.2402
+  expect counts(envelope.figures) == [1, 1, 0, 0, 4, 3]
+}
+
+test "a run of rejections starts again after a bad number, and after it gets stuck" {
+  var envelope = Envelope.new(bell, Bounds {})
+  expect failure_with(edit envelope, rejections(600) + [2.0])
+    == "the random number 2 isn't from 0 to 1"
+  expect failure_with(edit envelope, rejections(5000))
+    == "1000 proposals in a row were rejected, so the numbers can't be random"
+  expect envelope.figures.proposals == 1600
+
+  var numbers = Numbers.of(rejections(999) + [0.5, 0.5, 0.2])
+  expect envelope.draw_one(bell, () => numbers.next()).round_to(4) == 1.2402
+  expect counts(envelope.figures) == [2600, 1, 2599, 0, 4, 3]
 }
