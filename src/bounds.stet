@@ -1,4 +1,4 @@
-import ./line { infinity }
+import ./floats { infinity }
 
 // The ends of a density's range. They aren't part of it, so ln(x) can have a low bound of 0.
 pub data Bounds { low: F64 = -infinity, high: F64 = infinity }

@@ -3,7 +3,7 @@
 part limits
 
 import ./bounds { Bounds }
-import ./line { infinity }
+import ./floats { infinity }
 import ./point { Bend, Point, Rounding }
 
 // A point with a finite value, and the fastest that the curve can climb on leaving it either way.

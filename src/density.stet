@@ -1,6 +1,6 @@
 // The one place where the caller's log density is called.
 
-import ./line { infinity }
+import ./floats { infinity }
 import ./point { Point }
 import ./problem { Problem }
 

@@ -3,7 +3,7 @@
 
 import ./bounds { Bounds }
 import ./density { evaluate, is_within_reach }
-import ./line { infinity }
+import ./floats { infinity }
 import ./point { Point }
 import ./problem { Problem }
 

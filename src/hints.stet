@@ -4,8 +4,8 @@
 // upper one can have most of its area in a loose tail. The highest point would be a poor guess too:
 // it's arbitrary on a flat curve, and at a peak on a bound it creeps closer with every move.
 
+import ./floats { infinity }
 import ./hull { Hull }
-import ./line { infinity }
 
 pub data Hints { guess: F64, scale: F64 } where guess.is_finite() and 0.0 < scale < infinity
 

@@ -5,7 +5,8 @@
 
 import ./bounds { Bounds }
 import ./curve { Curve }
-import ./line { Line, Segment, infinity, log_sum }
+import ./floats { infinity }
+import ./line { Line, Segment, log_sum }
 
 // A stretch where both envelopes are straight. Its gap runs between the nearest knots, or from an
 // outer knot to the end of the support.

@@ -2,7 +2,7 @@
 //
 // Areas are kept as logs too, since a density such as exp(-5000) is too small for a float.
 
-pub const infinity = F64.infinity()
+import ./floats { infinity }
 
 // The line through (x, y). An infinite slope stands for a side on which nothing is known yet.
 pub data Line { x: F64, y: F64, slope: F64 }

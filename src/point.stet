@@ -23,8 +23,11 @@ internal fn Rounding.allowance(self, value: F64) -> F64 {
 internal fn Rounding.top(self, point: Point) -> F64 { point.value + @allowance(point.value) }
 internal fn Rounding.bottom(self, point: Point) -> F64 { point.value - @allowance(point.value) }
 
-// Whether the curve has to leave the middle point on a steeper climb than it can have arrived on,
-// or the density is zero there. The outer points have finite values.
+// Whether three points are a bend: the curve has to leave the middle one on a steeper climb than it
+// can have arrived on, or the density is zero there. The outer points have finite values.
+//
+// This has two jobs. It's what the claims mean by a bend, and it decides whether a bend's sentence
+// advises more rounding. `Curve.add` finds bends without it, so that the claims can check that.
 internal fn Rounding.shows_bend(self, left: Point, middle: Point, right: Point) -> Bool {
   left.x < middle.x < right.x
     and (middle.value == -F64.infinity() or @rise(left, middle) < -@rise(right, middle))

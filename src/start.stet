@@ -6,9 +6,9 @@
 import ./bounds { Bounds }
 import ./curve { Curve }
 import ./density { evaluate, is_within_reach }
+import ./floats { infinity }
 import ./foothold { Foothold }
 import ./hull { Hull }
-import ./line { infinity }
 import ./point { Point, Rounding }
 import ./problem { Problem }
 import ./width

@@ -2,8 +2,8 @@
 // is 1 to 3.5 standard deviations for any curve that bends only downward.
 
 import ./curve { Curve }
+import ./floats { infinity }
 import ./hull { Hull }
-import ./line { infinity }
 
 // The least width that's drawn. When the search ends, its envelopes overstate a width less than 49
 // times, so a deviation of two floats is always seen to be under this.

@@ -2,10 +2,9 @@
 
 import ars { Bounds, Chain, Envelope, Options, Problem }
 import random
+import ./basics { infinity }
 import ./numbers { Numbers }
 import ./shapes { Peak, any_lopsided_peak, any_size }
-
-const infinity = F64.infinity()
 
 test "a lopsided peak of any size is sampled, between envelopes that enclose it" (seed: u32) {
   var rng = random.new(seed)

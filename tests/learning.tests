@@ -2,9 +2,7 @@
 
 import ars { Bounds, Envelope, Options, Point, Rounding }
 import random
-import ./basics { bell }
-
-const infinity = F64.infinity()
+import ./basics { bell, infinity }
 
 // The textbook envelopes, which leave no room for rounding. The points are in order of x.
 data Model { points: List<Point>, zeros: List<F64> }

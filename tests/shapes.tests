@@ -2,9 +2,7 @@
 
 import ars { Bounds }
 import random
-import ./basics { bell }
-
-const infinity = F64.infinity()
+import ./basics { bell, infinity }
 
 // A shape's width is its area over its peak's height.
 pub table Shape | low: F64  | high: F64 | deviation: F64 | width: F64 {

@@ -1,0 +1,1 @@
+pub const infinity = F64.infinity()
