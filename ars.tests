@@ -1,6 +1,6 @@
 import random
 import /tests/basics { TimedOut, bell }
-import /tests/numbers { Numbers, OutOfNumbers, accepted_place, propose_once }
+import /tests/numbers { OutOfNumbers, accepted_place, draw_starting_with, propose_once }
 
 test "the figures count what happened" (seed: u32, count: u8) {
   var rng = random.new(seed), calls = 0, numbers = 0
@@ -169,19 +169,6 @@ test "numbers that aren't random end in a failure" {
   expect sample(1, bell, Bounds {}, () => number) fails :invalid_random(_)
 }
 
-test "random numbers at the ends of their range never give a draw on a bound" {
-  var learned = Envelope.new(x => x.ln() + (1.0 - x).ln(), Bounds { low: 0.0, high: 1.0 })
-  numbers = [each(0.0, 0.5, 1.0), each(0.0, 1.0), each(0.0, 1.0)]
-  x = propose_once(edit learned, place => {
-    if not (0.0 < place < 1.0) { panic("evaluated on a bound") }
-    place.ln() + (1.0 - place).ln()
-  }, numbers) catch OutOfNumbers(_) {
-    return
-  }
-
-  expect 0.0 < x < 1.0
-}
-
 test "a proposal is accepted exactly when its height is under the density" (
   seed: u32,
   earlier_draws: u8,
@@ -204,26 +191,9 @@ test "a proposal on a known point is judged by that point's value, with no evalu
   expect accepted_place(start, _ => panic("evaluated"), [0.0, 0.0, share + 1e-9]) is none
 }
 
-test "a place where the density is zero is never drawn, even at a height of 0" {
-  start = Envelope.new(bell, Bounds {})
-  expect accepted_place(start, _ => -F64.infinity(), [0.0, 0.5, 0.0]) is none
-}
-
-// Makes a draw whose first proposal comes from these three numbers.
-fn draw_starting_with(three: [F64], log_density: fn(F64) -> F64, range: Bounds) -> F64 {
-  var numbers = Numbers.of(three), rng = random.new(1)
-  sample(1, log_density, range, () => numbers.next_or(edit rng)).draws[0]
-}
-
 // The search leaves pieces of the envelope all the way from the guess to the peak, and beyond it.
 test "a density with large values is never drawn far from its peak" {
   mean = each(1e9, 3e9, 1e10)
   draw = draw_starting_with([0.999999, 0.5, 0.1], x => mean * x.ln() - x, Bounds { low: 0.0 })
   expect (draw - mean).abs() < 12.0 * mean.sqrt()
-}
-
-test "a random number of 0 or 1 doesn't give a draw far from the peak" {
-  mean = each(-30.0, 30.0)
-  draw = draw_starting_with([each(0.0, 1.0), 0.5, 0.5], x => bell(x - mean), Bounds {})
-  expect (draw - mean).abs() < 12.0
 }

@@ -57,14 +57,15 @@ pub fn draw_one(edit envelope: Envelope) -> F64 {
   claim terminates
 
   // A new proposal gets the latest three numbers: two to place it, and its height.
-  claim before Hull.propose(_, which_piece, how_far) {
-    is_recent(which_piece, 3) and is_recent(how_far, 2)
+  claim before Hull.propose(_, which_piece, how_far, how_high) {
+    is_recent(which_piece, 3) and is_recent(how_far, 2) and is_recent(how_high, 1)
   }
 
   // The height is never under 2^-53, which would accept a place where there's almost no density.
   claim before Envelope.decide(_, trial, _) {
     Hull.propose never called
-      or (last Uniform.next() returned third and trial.height == max(third, F64.epsilon() / 2.0))
+      or (last Uniform.next() returned third
+        and trial.proposal.height == max(third, F64.epsilon() / 2.0))
   }
 
   // No place is asked for with all of a piece's area behind it, which could be far down a tail.

@@ -5,7 +5,7 @@ import ./curve { Curve }
 import ./density { evaluate, is_within_reach, was_evaluated }
 import ./figures { Figure, Figures }
 import ./hints { Hints }
-import ./hull { Hull, Proposal, least_share }
+import ./hull { Hull, Proposal }
 import ./point { Point }
 import ./problem { Problem }
 import ./queue { Queue }
@@ -41,8 +41,8 @@ pub type Envelope {
     (@figures.rejected >= 1 or @figures.proposals == 0) and needs_evaluation(trial, @curve)
   }
 
-// A proposal, the height that it's judged by, and how many in a row were rejected before it.
-data Trial { proposal: Proposal, height: F64, run: Int } where 0 <= run < longest_run
+// A proposal, and how many in a row were rejected before it.
+data Trial { proposal: Proposal, run: Int } where 0 <= run < longest_run
 
 spec data Tally { count: Int }
 
@@ -181,7 +181,8 @@ fn Envelope.draw_new<E>(
   // Each proposal comes from the latest upper envelope, and the first that's accepted is the draw.
   claim before Envelope.decide(learned, trial, _) {
     learned.waiting is not none
-      or (last Hull.propose(learned.hull, _, _) returned made and identical(made, trial.proposal))
+      or (last Hull.propose(learned.hull, _, _, _) returned made
+        and identical(made, trial.proposal))
   }
 
   claim succeeds == (Envelope.decide returned true)
@@ -189,7 +190,7 @@ fn Envelope.draw_new<E>(
     last Envelope.decide(_, trial, _) returned true and identical(result, trial.proposal.x)
   }
 
-  claim before Hull.propose(_, _, _) { not Envelope.decide returned true }
+  claim before Hull.propose(_, _, _, _) { not Envelope.decide returned true }
 
   // A waiting trial comes first, and takes no random numbers. No number serves two proposals.
   claim before Envelope.decide(learned, _, _) {
@@ -232,10 +233,8 @@ fn Envelope.draw_new<E>(
     trial = @waiting else {
       which_piece = next_random(uniform)
       how_far = next_random(uniform)
-
-      // A height of 0 would accept any place, however little density it has.
-      height = max(next_random(uniform), least_share)
-      Trial { proposal: @hull.propose(which_piece, how_far), height, run }
+      how_high = next_random(uniform)
+      Trial { proposal: @hull.propose(which_piece, how_far, how_high), run }
     }
 
     if @decide(trial, log_density) { return trial.proposal.x }
@@ -405,12 +404,12 @@ fn Envelope.decide<E>(edit self, trial: Trial, log_density: fn(F64) -> F64 fails
 
 // Whether the spot at this share of the upper envelope's height is under a log density's value.
 fn is_under(trial: Trial, value: F64) -> Bool {
-  trial.height < (value - trial.proposal.upper).exp()
+  trial.proposal.height < (value - trial.proposal.upper).exp()
 }
 
 // The claims' own statement of that test, so that a slip in `is_under` can't change them too.
 spec fn reaches(log_value: F64, trial: Trial) -> Bool {
-  (log_value - trial.proposal.upper).exp() > trial.height
+  (log_value - trial.proposal.upper).exp() > trial.proposal.height
 }
 
 // Evaluates the density at a new place, and tightens the envelopes. The trial waits until then.

@@ -14,8 +14,9 @@ pub data Piece { upper: Segment, lower: Line, gap: Bounds }
 
 pub fn Piece.lower_segment(self) -> Segment { Segment { ..@upper, line: @lower } }
 
-// A place that was drawn from the upper envelope, and both envelopes' values there.
-pub data Proposal { x: F64, upper: F64, lower: F64 }
+// A place that was drawn from the upper envelope, and both envelopes' values there. It's judged by
+// its height, which is a share of the upper envelope's.
+pub data Proposal { x: F64, upper: F64, lower: F64, height: F64 }
 
 pub type Hull {
   // These cover the support from left to right.
@@ -30,7 +31,7 @@ pub type Hull {
 const no_floor = Line { x: 0.0, y: -infinity, slope: 0.0 }
 
 // The gap between 1 and the float below it, which is 2^-53.
-pub const least_share = F64.epsilon() / 2.0
+const least_share = F64.epsilon() / 2.0
 
 pub fn Hull.of(curve: Curve) -> Hull {
   claim every piece in result.pieces { curve.is_unexplored(piece.gap) }
@@ -52,15 +53,21 @@ pub fn Hull.of(curve: Curve) -> Hull {
   Hull { pieces, log_upper_area, log_lower_area, shares_before }
 }
 
-// Turns two uniform numbers into a draw from the upper envelope, whose area has to be finite.
-pub fn Hull.propose(self, which_piece: F64, how_far: F64) -> Proposal {
+// Turns three random numbers into a proposal from the upper envelope, whose area has to be finite.
+//
+// This is the one place that limits them, so that 0 or 1 reaches no further into a tail than a
+// number that's 2^-53 from that end. tests/ends.tests has the cases.
+pub fn Hull.propose(self, which_piece: F64, how_far: F64, how_high: F64) -> Proposal {
   // Exactly 0 or 1 would choose an outermost piece, which may be far beyond all of the area.
   chosen = which_piece.clamp(least_share, 1.0 - least_share)
   piece = @pieces[@shares_before.partition_point(share => share <= chosen)]
 
   // Exactly 1 would give the piece's lower end, however far the envelope has fallen by then.
   x = piece.upper.place(min(how_far, 1.0 - least_share))
-  Proposal { x, upper: piece.upper.line.at(x), lower: piece.lower.at(x) }
+
+  // Exactly 0 would accept any place, however little density it has.
+  height = max(how_high, least_share)
+  Proposal { x, upper: piece.upper.line.at(x), lower: piece.lower.at(x), height }
 }
 
 pub fn Hull.upper(self, x: F64) -> F64 {

@@ -40,7 +40,7 @@ test "evenly spread numbers give proposals that follow the upper envelope" {
 
   for i in 0..300 {
     for j in 0..100 {
-      proposal = hull.propose((F64(i) + 0.5) / 300.0, (F64(j) + 0.5) / 100.0)
+      proposal = hull.propose((F64(i) + 0.5) / 300.0, (F64(j) + 0.5) / 100.0, 0.5)
       if proposal.x < limit { below += 1 }
     }
   }
@@ -111,7 +111,7 @@ test "each random number gives the place that has that share of the upper area" 
     share = plain_share(hull, low, high)
     for which_piece in [before + 1e-7, before + share - 1e-7] {
       if share < 1e-6 { break }
-      Proposal { x, upper, lower } = hull.propose(which_piece, how_far)
+      Proposal { x, upper, lower, .. } = hull.propose(which_piece, how_far, 0.5)
       expect low < x < high and upper == hull.upper(x) and lower == hull.lower(x)
       part = if line.slope > 0.0 { plain_share(hull, x, high) } else { plain_share(hull, low, x) }
       expect (part / share).is_near(how_far, 1e-7)
@@ -130,7 +130,7 @@ test "a proposal is no further into either tail than its random number says" (dr
   xs: List<F64> = [-1.0, 0.05, 1.0] + drawn.first_items(12).map(place => F64(place).powi(3) / 2e3)
   hull = hull_at(xs, x => offset + bell(x))
   for which_piece in [0.0, 1e-15, 1e-9, 1e-6, 0.3, 1.0 - 1e-6, 1.0 - 1e-9, 1.0 - 1e-15, 1.0] {
-    x = hull.propose(which_piece, 0.5).x
+    x = hull.propose(which_piece, 0.5, 0.5).x
     var leftward = 0.0, rightward = 0.0
     for piece in hull.pieces {
       share = (piece.upper.log_area() - hull.log_upper_area).exp()

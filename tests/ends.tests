@@ -3,8 +3,8 @@
 import ars { Bounds, Chain, Envelope, Figures, Options }
 import random
 import ./basics { TimedOut, bell }
-import ./numbers { Numbers, accepted_place, propose_once }
-import ./shapes { Peak, any_even_peak }
+import ./numbers { Numbers, OutOfNumbers, accepted_place, draw_starting_with, propose_once }
+import ./shapes { Peak, any_even_peak, any_lopsided_peak, any_size }
 
 fn spike(x: F64) -> F64 { -1000.0 * x.abs() }
 
@@ -63,6 +63,44 @@ test "a third number of 0 is still under the lower envelope" {
   found = ars.sample(1, bell, Bounds {}, () => numbers.next())
   expect summary(found.draws[0], found.envelope.figures) == (1.2402, 1, 3)
   expect found.envelope.figures.squeezed == 1
+}
+
+test "a place where the density is zero is never drawn, even with a third number of 0" {
+  start = Envelope.new(bell, Bounds {})
+  expect accepted_place(start, _ => -F64.infinity(), [0.0, 0.5, 0.0]) is none
+}
+
+test "random numbers at the ends of their range never give a draw on a bound" {
+  var learned = Envelope.new(x => x.ln() + (1.0 - x).ln(), Bounds { low: 0.0, high: 1.0 })
+  numbers = [each(0.0, 0.5, 1.0), each(0.0, 1.0), each(0.0, 1.0)]
+  x = propose_once(edit learned, place => {
+    if not (0.0 < place < 1.0) { panic("evaluated on a bound") }
+    place.ln() + (1.0 - place).ln()
+  }, numbers) catch OutOfNumbers(_) {
+    return
+  }
+
+  expect 0.0 < x < 1.0
+}
+
+test "a random number of 0 or 1 doesn't give a draw far from the peak" {
+  mean = each(-30.0, 30.0)
+  draw = draw_starting_with([each(0.0, 1.0), 0.5, 0.5], x => bell(x - mean), Bounds {})
+  expect (draw - mean).abs() < 12.0
+}
+
+test "whichever part of the envelope is chosen, a draw is where the density has weight" (
+  seed: u32,
+) {
+  var rng = random.new(seed)
+  peak = any_lopsided_peak(edit rng, each(1.0, 8.0))
+  options = Options { guess: peak.x + peak.widths[0] * any_size(edit rng, 3.0) }
+  start = Envelope.new(x => peak.at(x), Bounds {}, options)
+  for which_piece in [0.0, 1e-300, 1e-12, 1e-6, 1.0 - 1e-6, 1.0 - 1e-12, 1.0] {
+    var envelope = copy start, numbers = Numbers.of([which_piece, 0.5, 0.1])
+    draw = envelope.draw_one(x => peak.at(x), () => numbers.next_or(edit rng))
+    expect peak.at(draw) > peak.height - 60.0
+  }
 }
 
 const margin = 2.0.powi(-53)

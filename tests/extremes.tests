@@ -3,7 +3,6 @@
 import ars { Bounds, Chain, Envelope, Options, Problem }
 import random
 import ./basics { infinity }
-import ./numbers { Numbers }
 import ./shapes { Peak, any_lopsided_peak, any_size }
 
 test "a lopsided peak of any size is sampled, between envelopes that enclose it" (seed: u32) {
@@ -17,20 +16,6 @@ test "a lopsided peak of any size is sampled, between envelopes that enclose it"
   for draw in found.draws {
     expect low < draw and peak.at(draw) > peak.height - 40.0
     expect found.envelope.lower(draw) <= peak.at(draw) <= found.envelope.upper(draw)
-  }
-}
-
-test "whichever part of the envelope is chosen, a draw is where the density has weight" (
-  seed: u32,
-) {
-  var rng = random.new(seed)
-  peak = any_lopsided_peak(edit rng, each(1.0, 8.0))
-  options = Options { guess: peak.x + peak.widths[0] * any_size(edit rng, 3.0) }
-  start = Envelope.new(x => peak.at(x), Bounds {}, options)
-  for which_piece in [0.0, 1e-300, 1e-12, 1e-6, 1.0 - 1e-6, 1.0 - 1e-12, 1.0] {
-    var envelope = copy start, numbers = Numbers.of([which_piece, 0.5, 0.1])
-    draw = envelope.draw_one(x => peak.at(x), () => numbers.next_or(edit rng))
-    expect peak.at(draw) > peak.height - 60.0
   }
 }
 

@@ -1,6 +1,6 @@
 // Random numbers that a test chooses for itself.
 
-import ars { Envelope }
+import ars { Bounds, Envelope }
 import random
 
 pub type Numbers { left: Deque<F64> }
@@ -28,6 +28,12 @@ pub fn propose_once(edit envelope: Envelope, log_density: fn(F64) -> F64, three:
 pub fn accepted_place(start: Envelope, log_density: fn(F64) -> F64, three: [F64]) -> F64? {
   var envelope = copy start
   propose_once(edit envelope, log_density, three) catch OutOfNumbers(_) { return none }
+}
+
+// Makes a draw whose first proposal comes from these three numbers.
+pub fn draw_starting_with(three: [F64], log_density: fn(F64) -> F64, bounds: Bounds) -> F64 {
+  var numbers = Numbers.of(three), rng = random.new(1)
+  ars.sample(1, log_density, bounds, () => numbers.next_or(edit rng)).draws[0]
 }
 
 // The numbers for this many proposals that a new bell rejects for no evaluation. Each lands on a
