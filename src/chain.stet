@@ -174,7 +174,7 @@ pub fn Chain.reset_figures(edit self) {
 
   // It keeps its curve, and its next move looks just where it would have.
   claim match old @envelope {
-    some(earlier) => @envelope is some(now) and now.is_same_but_for_figures(earlier)
+    some(earlier) => @envelope is some(now) and now.is_reset_of(earlier)
     none => @envelope is none
   }
 

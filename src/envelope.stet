@@ -36,13 +36,18 @@ pub type Envelope {
   // After the start, only a proposal that wasn't squeezed, or a retry, can cost an evaluation.
   claim @figures.spare_evaluations() + @retries.count >= 0
   claim are_inside(@kept, @bounds)
-  // A waiting proposal counts as rejected until a reset, and only the density can decide it.
-  claim if @problem is none and @waiting is some(trial) {
-    (@figures.rejected >= 1 or @figures.proposals == 0) and needs_evaluation(trial, @curve)
-  }
+  // Only the density can decide a waiting proposal.
+  claim if @problem is none and @waiting is some(trial) { needs_evaluation(trial, @curve) }
+  claim if @waiting is some(trial) { agrees_with(trial, @figures) }
 
-// A proposal, and how many in a row were rejected before it.
-data Trial { proposal: Proposal, run: Int } where 0 <= run < longest_run
+// A proposal that hasn't been decided yet.
+data Trial {
+  proposal: Proposal,
+  // How many in a row were rejected before it.
+  run: Int,
+  // Whether it waited through a reset. If so, it's left out of the figures, however it's decided.
+  predates_reset: Bool = false,
+} where 0 <= run < longest_run
 
 spec data Tally { count: Int }
 
@@ -247,12 +252,13 @@ fn Envelope.draw_new<E>(
 // before the reset, so it isn't counted again, though each later call of the density is.
 pub fn Envelope.reset_figures(edit self) {
   claim every figure: Figure { @figures.count(figure) == 0 }
-  claim @is_same_but_for_figures(old self)
+  claim @is_reset_of(old self)
   claim never panics
 
   // An earlier retry can't excuse a later evaluation.
   claim @retries.count == 0
 
+  if edit @waiting is some(trial) { trial.predates_reset = true }
   @figures = Figures.new(0)
   @retries = proof_only(Tally { count: 0 })
 }
@@ -277,9 +283,14 @@ spec fn is_final(problem: Problem) -> Bool {
 // Whether the envelopes rest on this evaluated point.
 pub spec fn Envelope.knows(self, point: Point) -> Bool { @curve.knows(point) }
 
-// Whether two envelopes differ only in what they've counted.
-internal spec fn Envelope.is_same_but_for_figures(self, other: Envelope) -> Bool {
-  identical(self, Envelope { ..other, figures: @figures, retries: @retries })
+// Whether this is the earlier envelope, apart from its counts and a mark on any waiting trial.
+internal spec fn Envelope.is_reset_of(self, earlier: Envelope) -> Bool {
+  waiting = match earlier.waiting {
+    some(trial) => some(Trial { ..trial, predates_reset: true })
+    none => none
+  }
+
+  identical(self, Envelope { ..earlier, figures: @figures, retries: @retries, waiting })
 }
 
 // Whether these are the draws that an envelope had kept, and then all that it has made since.
@@ -303,7 +314,13 @@ spec fn Envelope.waiting_count(self) -> Int {
 }
 
 // Whether a proposal from before a reset is still waiting.
-spec fn Envelope.has_uncounted(self) -> Bool { @waiting is not none and @figures.proposals == 0 }
+spec fn Envelope.has_uncounted(self) -> Bool { @waiting is some(trial) and trial.predates_reset }
+
+// A trial counts as rejected until it's decided, unless a reset has cleared it from the figures.
+// They then stay empty, since no new proposal is made while one waits.
+spec fn agrees_with(trial: Trial, figures: Figures) -> Bool {
+  if trial.predates_reset { figures.proposals == 0 } else { figures.rejected >= 1 }
+}
 
 // Whether the figures show this many new draws as accepted. They can only leave one out if a
 // proposal from before a reset has been decided, and drawing never makes another of those.
@@ -336,17 +353,21 @@ spec fn has_learned(now: Envelope) -> Bool {
 // Counts a proposal unless it's the one that was waiting, and returns whether it's accepted.
 fn Envelope.decide<E>(edit self, trial: Trial, log_density: fn(F64) -> F64 fails E) -> Bool
     fails Problem | E {
-  proved require @problem is none and (@waiting is none or identical(@waiting, some(trial)))
+  proved require @problem is none
+  proved require if @waiting is none {
+    not trial.predates_reset
+  } else {
+    identical(@waiting, some(trial))
+  }
 
   spec is_possible = old @curve.support.contains(trial.proposal.x)
   spec is_squeezed = is_possible and reaches(trial.proposal.lower, trial)
   spec known = (old @curve).known_value(trial.proposal.x)
-  spec is_counted = not (old self).has_uncounted()
 
   claim @figures.proposals == old @figures.proposals + 1 - (old self).waiting_count()
   claim @retries.count == old @retries.count + (old self).waiting_count()
   claim @figures.accepted
-    == old @figures.accepted + if succeeds and result and is_counted { 1 } else { 0 }
+    == old @figures.accepted + if succeeds and result and not trial.predates_reset { 1 } else { 0 }
   claim has_counted(self, old self, if succeeds and result { 1 } else { 0 })
   claim identical(@bounds, old @bounds) and identical(@kept, old @kept)
   claim evaluate.calls.size == @figures.evaluations - old @figures.evaluations
@@ -396,9 +417,7 @@ fn Envelope.decide<E>(edit self, trial: Trial, log_density: fn(F64) -> F64 fails
 
   value = @curve.known_value(trial.proposal.x) else { @learn(trial, log_density) }
   if not is_under(trial, value) { return false }
-
-  // So far it counts as rejected, unless it waited through a reset and isn't in the figures at all.
-  if @figures.rejected >= 1 { @figures.count_acceptance() }
+  if not trial.predates_reset { @figures.count_acceptance() }
   true
 }
 
@@ -416,7 +435,7 @@ spec fn reaches(log_value: F64, trial: Trial) -> Bool {
 fn Envelope.learn<E>(edit self, trial: Trial, log_density: fn(F64) -> F64 fails E) -> F64
     fails Problem | E {
   proved require @problem is none and needs_evaluation(trial, @curve)
-  proved require @figures.rejected >= 1 or @figures.proposals == 0
+  proved require agrees_with(trial, @figures)
   proved require @figures.spare_evaluations() + @retries.count >= 1
 
   // These say all that `decide` needs, since its proof is too long if it has to look in here.
