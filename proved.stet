@@ -3,7 +3,7 @@
 // fail.
 
 import ./ars { Bounds, Chain, Envelope, Options, Point, Sample }
-import ./src/curve { Curve }
+import ./src/curve { is_unbent }
 import ./src/density
 import ./src/hull { Hull }
 import ./src/line { Segment }
@@ -113,11 +113,6 @@ pub fn draw_one_from_chain(edit chain: Chain) -> F64 {
 // Whether a chain has a curve, and x is strictly inside that curve's bounds.
 spec fn is_inside_curve(x: F64, chain: Chain) -> Bool {
   chain.envelope is some(present) and present.bounds.low < x < present.bounds.high
-}
-
-// Whether no bend has been found yet.
-spec fn is_unbent() -> Bool {
-  every Curve.add returned found { found is none }
 }
 
 // Whether this is the random number that was taken `back` numbers ago, where the latest is 1.

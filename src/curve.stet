@@ -63,6 +63,11 @@ pub spec fn Curve.is_bent(self) -> Bool {
   }
 }
 
+// Whether none of the calls of `Curve.add` so far has found a bend.
+pub spec fn is_unbent() -> Bool {
+  every Curve.add returned found { found is none }
+}
+
 // Whether this is a bend by the curve's rounding, from one of its knots to another.
 pub spec fn Curve.confirms(self, bend: Bend) -> Bool {
   opaque

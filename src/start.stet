@@ -4,7 +4,7 @@
 // up on a single float and never improve it. So the search goes on until the envelopes are close.
 
 import ./bounds { Bounds }
-import ./curve { Curve }
+import ./curve { Curve, is_unbent }
 import ./density { evaluate, is_within_reach }
 import ./floats { infinity }
 import ./foothold { Foothold }
@@ -57,7 +57,7 @@ pub fn find<E>(log_density: fn(F64) -> F64 fails E, bounds: Bounds, options: Opt
   first = foothold.find(log_density, bounds, center, options.scale, limit)
   var curve = first_curve(first, bounds, options.rounding)
   for evaluations in first.zeros.size + 1..=limit {
-    invariant every Curve.add returned found { found is none }
+    invariant is_unbent()
     invariant not curve.is_bent()
     invariant evaluate.calls.size == evaluations
     invariant every evaluate returned seen { curve.knows(seen) }
@@ -89,11 +89,11 @@ fn first_curve(first: Foothold, bounds: Bounds, rounding: Rounding) -> Curve {
   claim result.knows(first.found) and every zero in first.zeros { result.knows(zero) }
 
   // With one knot, there can't be a bend.
-  claim every Curve.add returned found { found is none }
+  claim is_unbent()
 
   var curve = Curve.new(bounds, rounding, first.found)
   for at, zero in first.zeros {
-    invariant every Curve.add returned found { found is none }
+    invariant is_unbent()
     invariant curve.knots.size == 1 and identical(curve.knots[0].point, first.found)
     invariant every done in first.zeros[..at] { curve.knows(done) }
 
